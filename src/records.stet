@@ -1,11 +1,8 @@
 // What the staff record: loads, packs and machine tests.
 import ./names { Name }
+import ./tables { MachineId, TestKind }
 
 pub type LoadId = Name<Load>
-pub type MachineId = Name<Machine>
-pub type TestKind = Name<MachineTest>
-
-pub data Machine {}
 
 // The result of a machine test or an indicator strip. It's pending until someone has read it.
 pub type Outcome = passed | failed | pending

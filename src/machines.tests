@@ -1,0 +1,43 @@
+import ./samples { helix, load_at }
+
+// Checks a load on a machine whose helix test lasts so many days.
+fn check_at(start: Str, days: Days, tests: [MachineTest]) -> Findings {
+  machines =
+    Map<MachineId, Machine>.of_pairs([("A", Machine { tests: Map.of_pairs([("helix", days)]) })])
+  check_machine(load_at(start), machines, tests, holds.find_holds(tests))
+}
+
+test "a daily test lasts until midnight in Tokyo" {
+  tests = [helix("05 00:00", :passed)]
+  expect check_at("05 23:59", 1, tests).status() == :released
+  expect check_at("06 00:00", 1, tests) == Findings { gaps: [:no_current_test("helix")] }
+}
+
+test "a weekly test lasts its own day and six more" {
+  tests = [helix("04 08:00", :passed)]
+  expect check_at("10 18:00", 7, tests).status() == :released
+  expect check_at("11 07:00", 7, tests).status() == :waiting
+}
+
+test "a test in the load counts, but one after it doesn't" {
+  expect check_at("05 09:00", 1, [helix("05 09:45", :passed)]).status() == :released
+  expect check_at("05 09:00", 1, [helix("05 09:46", :passed)]).status() == :waiting
+}
+
+test "an unread test stops the loads from then until the next pass" {
+  unread = helix("05 08:00", :pending)
+  tests = [helix("04 08:00", :passed), unread, helix("06 08:00", :passed)]
+  expect check_at("05 09:00", 7, tests) == Findings { gaps: [:test_pending(unread)] }
+  expect check_at(each("04 09:00", "06 09:00"), 7, tests).status() == :released
+}
+
+test "a held load is due for reprocessing, even if a test is missing too" {
+  found = check_at("05 09:00", 1, [helix("06 08:00", :failed)])
+  expect found.gaps == [:no_current_test("helix")]
+  expect found.status() == :reprocess
+}
+
+test "a machine that isn't in the tables vouches for nothing" {
+  expect check_machine(load_at("05 09:00"), Map(), [helix("05 08:00", :passed)], [])
+    == Findings { gaps: [:unknown_machine("A")] }
+}
