@@ -1,6 +1,6 @@
 // What the staff record: loads, packs and machine tests.
 import ./names { Name }
-import ./tables { MachineId, TestKind }
+import ./tables { Amount, CycleName, MachineId, TestKind }
 
 pub type LoadId = Name<Load>
 
@@ -8,8 +8,25 @@ pub type LoadId = Name<Load>
 pub type Outcome = passed | failed | pending
 
 // One run of a sterilizer.
-pub data Load { machine: MachineId, started: Moment, finished: Moment }
-  where started <= finished, "can't finish before it starts"
+pub data Load {
+  machine: MachineId,
+  cycle: CycleName,
+  started: Moment,
+  finished: Moment,
+  readings: Readings = Readings {},
+} where started <= finished, "can't finish before it starts"
+
+// From the machine's printout. The temperatures and the pressure are those of the holding time. If
+// the two temperatures could be swapped, a cycle that ran both too cold and too hot would pass.
+pub data Readings {
+  lowest_celsius: Amount? = none,
+  highest_celsius: Amount? = none,
+  hold_seconds: Amount? = none,
+  lowest_kpa: Amount? = none,
+  drying_seconds: Amount? = none,
+}
+  where not (lowest_celsius is some(low) and highest_celsius is some(high) and low > high),
+    "has lowest_celsius above highest_celsius"
 
 // `at` is when the test ran in the machine, and not when its result was read.
 pub data MachineTest { machine: MachineId, kind: TestKind, at: Moment, outcome: Outcome = :pending }

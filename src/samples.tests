@@ -1,17 +1,56 @@
 // Records for the tests to start from.
 import time
-import ./records { Load, MachineTest, Outcome }
+import ./records { Load, MachineTest, Outcome, Readings }
+import ./tables { Category, CycleLimits, Instrument, Machine, Tables }
 
 // A time in Tokyo in January 2027, such as "08 09:00".
 pub fn january(day_and_time: Str) -> Moment {
   time.parse("2027-01-{day_and_time.replace(" ", "T")}:00+09:00") else panic("that's a time")
 }
 
+pub const good_readings = Readings {
+  lowest_celsius: 134.5,
+  highest_celsius: 135.5,
+  hold_seconds: 240,
+  lowest_kpa: 210,
+  drying_seconds: 900,
+}
+
 // A good load that takes 45 minutes.
 pub fn load_at(start: Str) -> Load {
-  Load { machine: "A", started: january(start), finished: january(start) + 45m }
+  Load {
+    machine: "A",
+    cycle: "B134",
+    started: january(start),
+    finished: january(start) + 45m,
+    readings: good_readings,
+  }
 }
 
 pub fn helix(at: Str, outcome: Outcome) -> MachineTest {
   MachineTest { machine: "A", kind: "helix", at: january(at), outcome }
+}
+
+// A handpiece demands more than a mirror in every way but one: it can stand more heat.
+pub fn clinic_tables() -> Tables {
+  solid = CycleLimits { min_celsius: 132, max_celsius: 136, min_hold_seconds: 180 }
+  hollow = CycleLimits {
+    min_celsius: 134,
+    max_celsius: 137,
+    min_hold_seconds: 210,
+    min_kpa: 203,
+    min_drying_seconds: 600,
+  }
+
+  Tables {
+    machines: Map.of_pairs([("A", Machine { tests: Map.of_pairs([("helix", 1)]) })]),
+    instruments: Map.of_pairs([
+      ("mirror", Instrument { category: "solid" }),
+      ("handpiece", Instrument { category: "hollow" }),
+    ]),
+    categories: Map.of_pairs([
+      ("solid", Category { cycles: Map.of_pairs([("B134", solid), ("N134", solid)]) }),
+      ("hollow", Category { cycles: Map.of_pairs([("B134", hollow)]) }),
+    ]),
+  }
 }

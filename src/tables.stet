@@ -4,10 +4,43 @@ import ./records { MachineTest }
 
 pub type MachineId = Name<Machine>
 pub type TestKind = Name<MachineTest>
+pub type InstrumentName = Name<Instrument>
+pub type CategoryName = Name<Category>
+pub type CycleName = Name<CycleLimits>
 
 // How long something lasts, in calendar days in Tokyo. Its own day counts, so 1 is "until
 // midnight".
 pub type Days = Int where it >= 1
 
+// A reading, or a limit on one. It's exact, so 133.99 never rounds up to 134.
+pub type Amount = Decimal(2)
+
+pub data Tables {
+  machines: Map<MachineId, Machine>,
+  instruments: Map<InstrumentName, Instrument>,
+  categories: Map<CategoryName, Category>,
+}
+
 // `tests` has each kind of test that the machine needs, and how long a pass lasts.
 pub data Machine { tests: Map<TestKind, Days> } where not tests.is_empty(), "needs a kind of test"
+
+pub data Instrument { category: CategoryName }
+
+// What a group of instruments demands. A cycle that isn't listed doesn't suit them.
+pub data Category { cycles: Map<CycleName, CycleLimits> }
+
+pub data CycleLimits {
+  min_celsius: Amount,
+  max_celsius: Amount,
+  min_hold_seconds: Amount,
+  min_kpa: Amount? = none,
+  min_drying_seconds: Amount? = none,
+} where min_celsius <= max_celsius, "has min_celsius above max_celsius"
+
+pub fn Tables.category_of(self, instrument: InstrumentName) -> read Category? {
+  @categories.get((try @instruments.get(instrument)).category)
+}
+
+pub fn Tables.limits_for(self, instrument: InstrumentName, cycle: CycleName) -> CycleLimits? {
+  (try @category_of(instrument)).cycles.get(cycle)
+}

@@ -1,0 +1,120 @@
+// Checks that a load's cycle suited every instrument in a pack.
+import ./findings { Findings }
+import ./records { Load, Readings }
+import ./tables { Amount, CycleLimits, CycleName, InstrumentName, Tables }
+
+pub type Measure = lowest_temperature | highest_temperature | holding_time | pressure | drying_time
+
+// A limit on one measure, and the instrument that sets it.
+pub data Demand { instrument: InstrumentName, limit: Amount }
+
+// A reading on the wrong side of a pack's strictest limit.
+pub data Miss { measure: Measure, reading: Amount, demand: Demand }
+
+// The tables allow this cycle for the instrument, and each of its limits has a reading that meets
+// it.
+pub spec fn is_suited(instrument: InstrumentName, load: Load, accepted: Tables) -> Bool {
+  entry = accepted.instruments.get(instrument) else return false
+  category = accepted.categories.get(entry.category) else return false
+  limits = category.cycles.get(load.cycle) else return false
+  readings = load.readings
+  readings.lowest_celsius is some(low)
+    and low >= limits.min_celsius
+    and readings.highest_celsius is some(high)
+    and high <= limits.max_celsius
+    and readings.hold_seconds is some(held)
+    and held >= limits.min_hold_seconds
+    and reaches(readings.lowest_kpa, limits.min_kpa)
+    and reaches(readings.drying_seconds, limits.min_drying_seconds)
+}
+
+spec fn reaches(reading: Amount?, minimum: Amount?) -> Bool {
+  least = minimum else return true
+  reading is some(value) and value >= least
+}
+
+pub fn check_cycle(contents: [InstrumentName], load: Load, accepted: Tables) -> Findings {
+  claim result.is_clear() == every instrument in contents { is_suited(instrument, load, accepted) }
+
+  var found = check_listed(contents, load.cycle, accepted)
+  for measure in Measure.all { found.add(check_reading(measure, contents, load, accepted)) }
+  found
+}
+
+fn check_listed(contents: [InstrumentName], cycle: CycleName, accepted: Tables) -> Findings {
+  claim result.is_clear()
+    == every instrument in contents { accepted.limits_for(instrument, cycle) is not none }
+
+  var found = Findings {}
+  for instrument in contents {
+    if accepted.category_of(instrument) is none {
+      found.gaps.push(:unknown_instrument(instrument))
+    } else if accepted.limits_for(instrument, cycle) is none {
+      found.faults.push(:cycle_unsuited(cycle, instrument))
+    }
+  }
+
+  found
+}
+
+fn check_reading(
+  measure: Measure,
+  contents: [InstrumentName],
+  load: Load,
+  accepted: Tables,
+) -> Findings {
+  claim result.is_clear() == every instrument in contents {
+    if accepted.limits_for(instrument, load.cycle) is some(limits)
+        and measure.limit_in(limits) is some(limit) {
+      measure.reading_in(load.readings) is some(reading) and measure.meets(reading, limit)
+    }
+  }
+
+  demand = strictest(measure, contents, load.cycle, accepted) else return Findings {}
+  reading = measure.reading_in(load.readings) else return Findings { gaps: [:no_reading(measure)] }
+  if measure.meets(reading, demand.limit) { return Findings {} }
+  Findings { faults: [:limit_missed(Miss { measure, reading, demand })] }
+}
+
+// The most demanding instrument is found for each measure, since one may need the longest time
+// while another stands the least heat. On a tie, it's the first.
+fn strictest(
+  measure: Measure,
+  contents: [InstrumentName],
+  cycle: CycleName,
+  accepted: Tables,
+) -> Demand? {
+  var most: Demand? = none
+  for instrument in contents {
+    limits = accepted.limits_for(instrument, cycle) else continue
+    limit = measure.limit_in(limits) else continue
+    if most is some(so_far) and measure.meets(so_far.limit, limit) { continue }
+    most = Demand { instrument, limit }
+  }
+
+  most
+}
+
+fn Measure.meets(self, value: Amount, limit: Amount) -> Bool {
+  if self == :highest_temperature { value <= limit } else { value >= limit }
+}
+
+fn Measure.limit_in(self, limits: CycleLimits) -> Amount? {
+  match self {
+    :lowest_temperature => limits.min_celsius
+    :highest_temperature => limits.max_celsius
+    :holding_time => limits.min_hold_seconds
+    :pressure => limits.min_kpa
+    :drying_time => limits.min_drying_seconds
+  }
+}
+
+fn Measure.reading_in(self, readings: Readings) -> Amount? {
+  match self {
+    :lowest_temperature => readings.lowest_celsius
+    :highest_temperature => readings.highest_celsius
+    :holding_time => readings.hold_seconds
+    :pressure => readings.lowest_kpa
+    :drying_time => readings.drying_seconds
+  }
+}
