@@ -1,13 +1,20 @@
 // What a check can find against a pack, and the status that follows from it.
 import ./cycles { Measure, Miss }
 import ./holds { Hold }
-import ./records { MachineTest }
-import ./tables { CycleName, InstrumentName, MachineId, TestKind }
+import ./records { Condition, MachineTest }
+import ./tables { CycleName, Days, InstrumentName, MachineId, StripKind, TestKind, WrappingName }
 
 pub type Status = released | waiting | reprocess
 
 // Evidence against a pack, which only reprocessing clears.
-pub type Fault = held(Hold) | cycle_unsuited(CycleName, InstrumentName) | limit_missed(Miss)
+pub type Fault =
+  | held(Hold)
+  | cycle_unsuited(CycleName, InstrumentName)
+  | limit_missed(Miss)
+  | strip_failed(StripKind)
+  | wrapping_damaged(Condition)
+  | wrapping_unsuited(CycleName, WrappingName)
+  | expired(sterilized: Moment, shelf_days: Days)
 
 // Evidence that's missing, and may still be supplied.
 pub type Gap =
@@ -16,6 +23,11 @@ pub type Gap =
   | test_pending(MachineTest)
   | unknown_instrument(InstrumentName)
   | no_reading(Measure)
+  | no_strip(StripKind)
+  | strip_pending(StripKind)
+  | no_wrapping
+  | unknown_wrapping(WrappingName)
+  | wrapping_unchecked
 
 pub data Findings { faults: List<Fault> = [], gaps: List<Gap> = [] }
 

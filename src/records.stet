@@ -1,11 +1,26 @@
 // What the staff record: loads, packs and machine tests.
 import ./names { Name }
-import ./tables { Amount, CycleName, MachineId, TestKind }
+import ./tables { Amount, CycleName, InstrumentName, MachineId, StripKind, TestKind, WrappingName }
 
 pub type LoadId = Name<Load>
+pub type Count = Int where it >= 1
 
 // The result of a machine test or an indicator strip. It's pending until someone has read it.
 pub type Outcome = passed | failed | pending
+
+// The state of a pack's wrapping, when someone last looked at it.
+pub type Condition = intact | torn | wet | opened | unchecked
+
+// Each default stands for missing evidence, so leaving a field out can't release a pack.
+pub data Pack {
+  contents: Map<InstrumentName, Count> = Map(),
+  load: LoadId? = none,
+  wrapping: WrappingName? = none,
+  condition: Condition = :unchecked,
+  strips: List<Strip> = [],
+}
+
+pub data Strip { kind: StripKind, outcome: Outcome = :pending }
 
 // One run of a sterilizer.
 pub data Load {

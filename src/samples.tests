@@ -1,7 +1,7 @@
 // Records for the tests to start from.
 import time
-import ./records { Load, MachineTest, Outcome, Readings }
-import ./tables { Category, CycleLimits, Instrument, Machine, Tables }
+import ./records { Load, MachineTest, Outcome, Pack, Readings, Strip }
+import ./tables { Category, CycleLimits, Instrument, Machine, Tables, Wrapping }
 
 // A time in Tokyo in January 2027, such as "08 09:00".
 pub fn january(day_and_time: Str) -> Moment {
@@ -27,6 +27,19 @@ pub fn load_at(start: Str) -> Load {
   }
 }
 
+pub fn good_pack() -> Pack {
+  Pack {
+    contents: Map.of_pairs([("mirror", 2), ("handpiece", 1)]),
+    load: "L1",
+    wrapping: "pouch",
+    condition: :intact,
+    strips: [
+      Strip { kind: "type 4", outcome: :passed },
+      Strip { kind: "type 5", outcome: :passed },
+    ],
+  }
+}
+
 pub fn helix(at: Str, outcome: Outcome) -> MachineTest {
   MachineTest { machine: "A", kind: "helix", at: january(at), outcome }
 }
@@ -49,8 +62,15 @@ pub fn clinic_tables() -> Tables {
       ("handpiece", Instrument { category: "hollow" }),
     ]),
     categories: Map.of_pairs([
-      ("solid", Category { cycles: Map.of_pairs([("B134", solid), ("N134", solid)]) }),
-      ("hollow", Category { cycles: Map.of_pairs([("B134", hollow)]) }),
+      (
+        "solid",
+        Category { cycles: Map.of_pairs([("B134", solid), ("N134", solid)]), strips: ["type 4"] },
+      ),
+      (
+        "hollow",
+        Category { cycles: Map.of_pairs([("B134", hollow)]), strips: ["type 4", "type 5"] },
+      ),
     ]),
+    wrappings: Map.of_pairs([("pouch", Wrapping { cycles: ["B134"], shelf_days: 14 })]),
   }
 }

@@ -1,12 +1,14 @@
 // The clinic's own acceptance tables. The library has no clinical limits built in.
 import ./names { Name }
-import ./records { MachineTest }
+import ./records { MachineTest, Strip }
 
 pub type MachineId = Name<Machine>
 pub type TestKind = Name<MachineTest>
 pub type InstrumentName = Name<Instrument>
 pub type CategoryName = Name<Category>
 pub type CycleName = Name<CycleLimits>
+pub type WrappingName = Name<Wrapping>
+pub type StripKind = Name<Strip>
 
 // How long something lasts, in calendar days in Tokyo. Its own day counts, so 1 is "until
 // midnight".
@@ -19,6 +21,7 @@ pub data Tables {
   machines: Map<MachineId, Machine>,
   instruments: Map<InstrumentName, Instrument>,
   categories: Map<CategoryName, Category>,
+  wrappings: Map<WrappingName, Wrapping>,
 }
 
 // `tests` has each kind of test that the machine needs, and how long a pass lasts.
@@ -26,8 +29,13 @@ pub data Machine { tests: Map<TestKind, Days> } where not tests.is_empty(), "nee
 
 pub data Instrument { category: CategoryName }
 
-// What a group of instruments demands. A cycle that isn't listed doesn't suit them.
-pub data Category { cycles: Map<CycleName, CycleLimits> }
+// What a group of instruments demands. A cycle that isn't listed doesn't suit them, and their pack
+// needs each kind of indicator strip in `strips`.
+pub data Category { cycles: Map<CycleName, CycleLimits>, strips: List<StripKind> }
+  where not strips.is_empty(), "needs a kind of strip"
+
+// `cycles` are the ones that the wrapping suits.
+pub data Wrapping { cycles: List<CycleName>, shelf_days: Days }
 
 pub data CycleLimits {
   min_celsius: Amount,
