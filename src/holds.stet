@@ -25,7 +25,7 @@ pub fn find_holds(tests: [MachineTest]) -> List<Hold> {
     result.any(hold => hold.covers(load)) == is_held(load, tests)
   }
 
-  tests.filter(each => each.outcome == :failed).map(failure => hold_for(failure, tests))
+  tests.filter(run => run.outcome == :failed).map(failure => hold_for(failure, tests))
 }
 
 fn hold_for(failure: MachineTest, tests: [MachineTest]) -> Hold {
@@ -33,14 +33,7 @@ fn hold_for(failure: MachineTest, tests: [MachineTest]) -> Hold {
     every load: Load { result.covers(load) == is_held_by(load, failure, tests) }
   }
 
-  passes = tests
-    .filter(
-      other => other.machine == failure.machine
-        and other.kind == failure.kind
-        and other.outcome == :passed
-    )
-    .map(pass => pass.at)
-
+  passes = tests.filter(run => run.is_pass_of(failure.machine, failure.kind)).map(run => run.at)
   Hold {
     failure,
     last_pass: passes.filter(at => at < failure.at).max(),

@@ -41,3 +41,13 @@ test "a machine that isn't in the tables vouches for nothing" {
   expect check_machine(load_at("05 09:00"), Map(), [helix("05 08:00", :passed)], [])
     == Findings { gaps: [:unknown_machine("A")] }
 }
+
+test "a test that the tables don't ask for counts too" {
+  pass = helix("05 08:00", :passed)
+  extra = MachineTest { ..pass, kind: "after repair" }
+  expect check_at("05 09:00", 1, [pass, extra]).status() == :released
+  expect check_at("05 09:00", 1, [pass, MachineTest { ..extra, outcome: :pending }]).status()
+    == :waiting
+  expect check_at("05 09:00", 1, [pass, MachineTest { ..extra, outcome: :failed }]).status()
+    == :reprocess
+}

@@ -45,3 +45,7 @@ pub data Readings {
 
 // `at` is when the test ran in the machine, and not when its result was read.
 pub data MachineTest { machine: MachineId, kind: TestKind, at: Moment, outcome: Outcome = :pending }
+
+pub fn MachineTest.is_pass_of(self, machine: MachineId, kind: TestKind) -> Bool {
+  @outcome == :passed and @machine == machine and @kind == kind
+}
