@@ -1,7 +1,7 @@
 // What a check can find against a pack, and the status that follows from it.
 import ./cycles { Measure, Miss }
 import ./holds { Hold }
-import ./records { Condition, MachineTest }
+import ./records { Condition, LoadId, MachineTest }
 import ./tables { CycleName, Days, InstrumentName, MachineId, StripKind, TestKind, WrappingName }
 
 pub type Status = released | waiting | reprocess
@@ -18,6 +18,10 @@ pub type Fault =
 
 // Evidence that's missing, and may still be supplied.
 pub type Gap =
+  | no_contents
+  | no_load
+  | unknown_load(LoadId)
+  | load_unfinished(Moment)
   | unknown_machine(MachineId)
   | no_current_test(TestKind)
   | test_pending(MachineTest)

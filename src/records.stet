@@ -1,9 +1,19 @@
 // What the staff record: loads, packs and machine tests.
 import ./names { Name }
-import ./tables { Amount, CycleName, InstrumentName, MachineId, StripKind, TestKind, WrappingName }
+import ./tables {
+  Amount, CycleName, InstrumentName, MachineId, StripKind, Tables, TestKind, WrappingName,
+}
 
+pub type PackId = Name<Pack>
 pub type LoadId = Name<Load>
 pub type Count = Int where it >= 1
+
+pub data Records {
+  tables: Tables,
+  machine_tests: List<MachineTest> = [],
+  loads: Map<LoadId, Load> = Map(),
+  packs: Map<PackId, Pack> = Map(),
+}
 
 // The result of a machine test or an indicator strip. It's pending until someone has read it.
 pub type Outcome = passed | failed | pending

@@ -1,6 +1,6 @@
 // Records for the tests to start from.
 import time
-import ./records { Load, MachineTest, Outcome, Pack, Readings, Strip }
+import ./records { Load, MachineTest, Outcome, Pack, Readings, Records, Strip }
 import ./tables { Category, CycleLimits, Instrument, Machine, Tables, Wrapping }
 
 // A time in Tokyo in January 2027, such as "08 09:00".
@@ -72,5 +72,15 @@ pub fn clinic_tables() -> Tables {
       ),
     ]),
     wrappings: Map.of_pairs([("pouch", Wrapping { cycles: ["B134"], shelf_days: 14 })]),
+  }
+}
+
+// One pack, P1, with all of its evidence.
+pub fn good_records() -> Records {
+  Records {
+    tables: clinic_tables(),
+    machine_tests: [helix("05 08:00", :passed)],
+    loads: Map.of_pairs([("L1", load_at("05 09:00"))]),
+    packs: Map.of_pairs([("P1", good_pack())]),
   }
 }

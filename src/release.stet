@@ -1,0 +1,109 @@
+// The library's entry point. `assess` follows each pack's chain of evidence, and gives it a status.
+import ./cycles
+import ./findings { Findings }
+import ./holds { Hold }
+import ./machines
+import ./records { Load, MachineTest, Pack, PackId, Records }
+import ./strips
+import ./wrappings
+
+// `packs` is in the order of the records. Ask a pack's findings for its `status()`.
+pub data Assessment { at: Moment, holds: List<Hold>, packs: Map<PackId, Findings> }
+
+// A mistake that could put a hold on the wrong loads, so that no pack's status could be trusted.
+pub type BadRecord = test_on_unknown_machine(MachineTest) | test_in_future(MachineTest)
+
+// The whole chain of evidence for one pack.
+pub spec fn is_fit_for_use(pack: Pack, clinic: Records, now: Moment) -> Bool {
+  opaque
+  not pack.contents.is_empty()
+    and pack.condition == :intact
+    and pack.strips.all(strip => strip.outcome == :passed)
+    and strips.has_needed_strips(pack, clinic.tables)
+    and pack.load is some(id)
+    and clinic.loads.get(id) is some(load)
+    and is_good_load(load, pack, clinic, now)
+}
+
+pub spec fn is_good_load(load: Load, pack: Pack, clinic: Records, now: Moment) -> Bool {
+  opaque
+  load.finished <= now
+    and (every instrument, _ in pack.contents { cycles.is_suited(instrument, load, clinic.tables) })
+    and wrappings.is_well_wrapped(pack, load, clinic.tables, now)
+    and machines.is_tested(load, clinic.tables.machines, clinic.machine_tests)
+    and machines.has_all_results(load, clinic.machine_tests)
+    and not holds.is_held(load, clinic.machine_tests)
+}
+
+pub spec fn is_in_held_load(pack: Pack, clinic: Records) -> Bool {
+  opaque
+  pack.load is some(id)
+    and clinic.loads.get(id) is some(load)
+    and holds.is_held(load, clinic.machine_tests)
+}
+
+pub fn assess(clinic: Records, now: Moment) -> Assessment fails BadRecord {
+  claim fails == any run in clinic.machine_tests {
+    run.at > now or not clinic.tables.machines.has(run.machine)
+  }
+
+  // Every pack has a status, and nothing else does.
+  claim if succeeds {
+    every id: PackId { result.packs.has(id) == clinic.packs.has(id) }
+  }
+
+  claim if succeeds {
+    every id, pack in clinic.packs {
+      result.packs.get(id) is some(found)
+        and (found.status() == :released) == is_fit_for_use(pack, clinic, now)
+        and if is_in_held_load(pack, clinic) { found.status() == :reprocess }
+    }
+  }
+
+  for run in clinic.machine_tests {
+    if not clinic.tables.machines.has(run.machine) { fail :test_on_unknown_machine(run) }
+    if run.at > now { fail :test_in_future(run) }
+  }
+
+  all_holds = holds.find_holds(clinic.machine_tests)
+  var packs = Map<PackId, Findings>()
+  for id, pack in clinic.packs { packs[id] = check_pack(pack, clinic, all_holds, now) }
+  Assessment { at: now, holds: all_holds, packs }
+}
+
+spec fn are_holds_of(all_holds: [Hold], tests: [MachineTest]) -> Bool {
+  every load: Load {
+    all_holds.any(hold => hold.covers(load)) == holds.is_held(load, tests)
+  }
+}
+
+fn check_pack(pack: Pack, clinic: Records, all_holds: [Hold], now: Moment) -> Findings {
+  proved require are_holds_of(all_holds, clinic.machine_tests)
+  claim result.is_clear() == is_fit_for_use(pack, clinic, now)
+  claim if is_in_held_load(pack, clinic) { result.has_fault() }
+
+  var found = wrappings.check_condition(pack.condition)
+  found.add(strips.check_strips(pack, clinic.tables))
+  if pack.contents.is_empty() { found.gaps.push(:no_contents) }
+  match pack.load {
+    none => found.gaps.push(:no_load)
+    some(id) => match clinic.loads.get(id) {
+      none => found.gaps.push(:unknown_load(id))
+      some(load) => found.add(check_load(load, pack, clinic, all_holds, now))
+    }
+  }
+
+  found
+}
+
+fn check_load(load: Load, pack: Pack, clinic: Records, all_holds: [Hold], now: Moment) -> Findings {
+  proved require are_holds_of(all_holds, clinic.machine_tests)
+  claim result.is_clear() == is_good_load(load, pack, clinic, now)
+  claim if holds.is_held(load, clinic.machine_tests) { result.has_fault() }
+
+  var found = machines.check_machine(load, clinic.tables.machines, clinic.machine_tests, all_holds)
+  if load.finished > now { found.gaps.push(:load_unfinished(load.finished)) }
+  found.add(cycles.check_cycle(pack.contents.keys(), load, clinic.tables))
+  found.add(wrappings.check_wrapping(pack, load, clinic.tables, now))
+  found
+}

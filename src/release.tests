@@ -1,0 +1,43 @@
+import ./samples { good_pack, good_records, helix, january }
+
+fn findings_for(clinic: Records, now: Str = "08 08:00") -> Findings {
+  assess(clinic, january(now)).packs["P1"]
+}
+
+fn with_pack(pack: Pack) -> Records {
+  Records { ..good_records(), packs: Map.of_pairs([("P1", pack)]) }
+}
+
+test "a pack with all of its evidence is released once its load has finished" {
+  expect findings_for(good_records(), "05 09:44")
+    == Findings { gaps: [:load_unfinished(january("05 09:45"))] }
+  expect findings_for(good_records(), "05 09:45").status() == :released
+}
+
+test "a pack with no evidence waits" {
+  expect findings_for(with_pack(Pack {}))
+    == Findings { gaps: [:wrapping_unchecked, :no_contents, :no_load] }
+  expect findings_for(with_pack(Pack { ..good_pack(), load: "L2" }))
+    == Findings { gaps: [:unknown_load("L2")] }
+}
+
+test "a fault is found even if the load isn't recorded" {
+  expect findings_for(with_pack(Pack { condition: :torn })).status() == :reprocess
+}
+
+test "a later failure recalls a released pack, and a pass after that doesn't bring it back" {
+  var clinic = good_records()
+  clinic.machine_tests.push(helix("06 08:00", :failed))
+  expect findings_for(clinic).status() == :reprocess
+  clinic.machine_tests.push(helix("06 08:30", :passed))
+  expect findings_for(clinic).status() == :reprocess
+}
+
+test "a failure with a mistyped machine or date is refused, since it would hold the wrong loads" {
+  var clinic = good_records()
+  clinic.machine_tests.push(MachineTest { ..helix("06 08:00", :failed), machine: "Ａ" })
+  expect findings_for(clinic) fails :test_on_unknown_machine(_)
+  clinic.machine_tests[1] = helix("08 08:01", :failed)
+  expect findings_for(clinic) fails :test_in_future(_)
+  expect findings_for(clinic, "08 08:01") succeeds
+}
