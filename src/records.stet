@@ -6,6 +6,7 @@ import ./tables {
 
 pub type PackId = Name<Pack>
 pub type LoadId = Name<Load>
+pub type KitId = Name<Kit>
 pub type Count = Int where it >= 1
 
 pub data Records {
@@ -13,6 +14,7 @@ pub data Records {
   machine_tests: List<MachineTest> = [],
   loads: Map<LoadId, Load> = Map(),
   packs: Map<PackId, Pack> = Map(),
+  kits: Map<KitId, Kit> = Map(),
 }
 
 // The result of a machine test or an indicator strip. It's pending until someone has read it.
@@ -21,16 +23,20 @@ pub type Outcome = passed | failed | pending
 // The state of a pack's wrapping, when someone last looked at it.
 pub type Condition = intact | torn | wet | opened | unchecked
 
-// Each default stands for missing evidence, so leaving a field out can't release a pack.
+// No default stands for good evidence, so leaving a field out can't release a pack.
 pub data Pack {
   contents: Map<InstrumentName, Count> = Map(),
   load: LoadId? = none,
   wrapping: WrappingName? = none,
   condition: Condition = :unchecked,
   strips: List<Strip> = [],
+  kit: KitId? = none,
 }
 
 pub data Strip { kind: StripKind, outcome: Outcome = :pending }
+
+// A treatment kit. A pack names the kit that it's set aside for, so it can't count toward two.
+pub data Kit { needs: Map<InstrumentName, Count> }
 
 // One run of a sterilizer.
 pub data Load {

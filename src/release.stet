@@ -2,16 +2,25 @@
 import ./cycles
 import ./findings { Findings }
 import ./holds { Hold }
+import ./kits { Shortfall }
 import ./machines
-import ./records { Load, MachineTest, Pack, PackId, Records }
+import ./records { KitId, Load, MachineTest, Pack, PackId, Records }
 import ./strips
 import ./wrappings
 
-// `packs` is in the order of the records. Ask a pack's findings for its `status()`.
-pub data Assessment { at: Moment, holds: List<Hold>, packs: Map<PackId, Findings> }
+// Each is in the order of the records. Ask a pack's findings for its `status()`.
+pub data Assessment {
+  at: Moment,
+  holds: List<Hold>,
+  packs: Map<PackId, Findings>,
+  incomplete_kits: Map<KitId, Shortfall>,
+}
 
-// A mistake that could put a hold on the wrong loads, so that no pack's status could be trusted.
-pub type BadRecord = test_on_unknown_machine(MachineTest) | test_in_future(MachineTest)
+// A mistake that could put a hold on the wrong loads, or leave an incomplete kit out of the answer.
+pub type BadRecord =
+  | test_on_unknown_machine(MachineTest)
+  | test_in_future(MachineTest)
+  | unknown_kit(PackId, KitId)
 
 // The whole chain of evidence for one pack.
 pub spec fn is_fit_for_use(pack: Pack, clinic: Records, now: Moment) -> Bool {
@@ -42,10 +51,13 @@ pub spec fn is_in_held_load(pack: Pack, clinic: Records) -> Bool {
     and holds.is_held(load, clinic.machine_tests)
 }
 
+pub spec fn has_bad_record(clinic: Records, now: Moment) -> Bool {
+  clinic.machine_tests.any(run => run.at > now or not clinic.tables.machines.has(run.machine))
+    or any _, pack in clinic.packs { pack.kit is some(kit) and not clinic.kits.has(kit) }
+}
+
 pub fn assess(clinic: Records, now: Moment) -> Assessment fails BadRecord {
-  claim fails == any run in clinic.machine_tests {
-    run.at > now or not clinic.tables.machines.has(run.machine)
-  }
+  claim fails == has_bad_record(clinic, now)
 
   // Every pack has a status, and nothing else does.
   claim if succeeds {
@@ -60,15 +72,31 @@ pub fn assess(clinic: Records, now: Moment) -> Assessment fails BadRecord {
     }
   }
 
+  claim if succeeds {
+    every id, kit in clinic.kits {
+      result.incomplete_kits.has(id) == not kits.is_complete(id, kit, clinic.packs, result.packs)
+    }
+  }
+
+  refuse_bad_records(clinic, now)
+  all_holds = holds.find_holds(clinic.machine_tests)
+  var packs = Map<PackId, Findings>()
+  for id, pack in clinic.packs { packs[id] = check_pack(pack, clinic, all_holds, now) }
+  incomplete_kits = kits.find_incomplete(clinic, packs)
+  Assessment { at: now, holds: all_holds, packs, incomplete_kits }
+}
+
+fn refuse_bad_records(clinic: Records, now: Moment) fails BadRecord {
+  claim fails == has_bad_record(clinic, now)
+
   for run in clinic.machine_tests {
     if not clinic.tables.machines.has(run.machine) { fail :test_on_unknown_machine(run) }
     if run.at > now { fail :test_in_future(run) }
   }
 
-  all_holds = holds.find_holds(clinic.machine_tests)
-  var packs = Map<PackId, Findings>()
-  for id, pack in clinic.packs { packs[id] = check_pack(pack, clinic, all_holds, now) }
-  Assessment { at: now, holds: all_holds, packs }
+  for id, pack in clinic.packs {
+    if pack.kit is some(kit) and not clinic.kits.has(kit) { fail :unknown_kit(id, kit) }
+  }
 }
 
 spec fn are_holds_of(all_holds: [Hold], tests: [MachineTest]) -> Bool {

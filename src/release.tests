@@ -41,3 +41,7 @@ test "a failure with a mistyped machine or date is refused, since it would hold 
   expect findings_for(clinic) fails :test_in_future(_)
   expect findings_for(clinic, "08 08:01") succeeds
 }
+
+test "a pack for a kit that isn't listed is refused" {
+  expect findings_for(with_pack(Pack { ..good_pack(), kit: "exam" })) fails :unknown_kit(_, _)
+}
