@@ -1,4 +1,5 @@
-// What the staff record: loads, packs and machine tests.
+// What the staff record: machine tests, loads, packs and kits.
+import json { Json }
 import ./names { Name }
 import ./tables {
   Amount, CycleName, InstrumentName, MachineId, StripKind, Tables, TestKind, WrappingName,
@@ -16,6 +17,12 @@ pub data Records {
   packs: Map<PackId, Pack> = Map(),
   kits: Map<KitId, Kit> = Map(),
 }
+
+pub Records is Json
+
+// Reads records from JSON. A repeated or misspelled field is refused, since skipping it could hide
+// a failure.
+pub fn from_json(source: [u8]) -> Records fails json.Error { json.decode_strict<Records>(source) }
 
 // The result of a machine test or an indicator strip. It's pending until someone has read it.
 pub type Outcome = passed | failed | pending

@@ -3,6 +3,8 @@ import time
 import ./records { Load, MachineTest, Outcome, Pack, Readings, Records, Strip }
 import ./tables { Category, CycleLimits, Instrument, Machine, Tables, Wrapping }
 
+pub const morning: Str = embed "../examples/morning.json"
+
 // A time in Tokyo in January 2027, such as "08 09:00".
 pub fn january(day_and_time: Str) -> Moment {
   time.parse("2027-01-{day_and_time.replace(" ", "T")}:00+09:00") else panic("that's a time")
