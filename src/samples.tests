@@ -4,6 +4,7 @@ import ./records { Load, MachineTest, Outcome, Pack, Readings, Records, Strip }
 import ./tables { Category, CycleLimits, Instrument, Machine, Tables, Wrapping }
 
 pub const morning: Str = embed "../examples/morning.json"
+pub const morning_report: Str = embed "../examples/morning.txt"
 
 // A time in Tokyo in January 2027, such as "08 09:00".
 pub fn january(day_and_time: Str) -> Moment {

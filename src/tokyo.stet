@@ -1,4 +1,5 @@
 // The clinic's calendar. Japan has no daylight saving time, so one offset serves all year.
+import time
 
 const utc_offset = 9h
 
@@ -13,3 +14,12 @@ pub fn days_between(since: Moment, until: Moment) -> Int {
 pub spec fn day_of(at: Moment) -> Int { (at.seconds() - 15 * 3600).floor_div(24 * 3600) }
 
 fn day_number(at: Moment) -> Int { (at.seconds() + utc_offset.seconds()).floor_div(86_400) }
+
+// The time on the clinic's clock, such as 2027-01-08 08:30.
+pub fn format(at: Moment) -> Text {
+  local = at + utc_offset
+  clock = time.time_of_day(local)
+  "{time.date(local)} {clock.hour.zero_pad(2)}:{clock.minute.zero_pad(2)}"
+}
+
+expect format(Moment.epoch() + 15h + 5m) == "1970-01-02 00:05"

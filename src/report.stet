@@ -1,0 +1,129 @@
+// Words an assessment for the staff.
+import ./cycles { Measure, Miss }
+import ./findings { Fault, Findings, Gap, Status }
+import ./holds { Hold }
+import ./kits { Shortfall }
+import ./records { KitId, MachineTest, PackId }
+import ./release { Assessment, BadRecord }
+import ./tables { Amount }
+import ./tokyo
+
+data Entry { title: Text, details: List<Text> }
+
+pub fn render(assessment: Assessment) -> Text {
+  var report = "Instrument packs at {tokyo.format(assessment.at)}, Tokyo time\n"
+  for status in Status.all {
+    packs = assessment.packs.filter((_, found) => found.status() == status)
+    report += section(heading(status), packs.map(pack_entry))
+  }
+
+  report += section("Incomplete kits", assessment.incomplete_kits.map(kit_entry))
+  report += section("Failed machine tests", assessment.holds.map(hold_entry))
+  report
+}
+
+pub fn describe_bad_record(bad: BadRecord) -> Text {
+  match bad {
+    :test_on_unknown_machine(run) => "{describe_test(run)}: the machine isn't in the tables"
+    :test_in_future(run) => "{describe_test(run)}: that's after the time of this report"
+    :unknown_kit(pack, kit) => "pack {pack}: kit {kit} isn't listed"
+  }
+}
+
+table heading(status: Status) -> Str {
+  :released  => "Released"
+  :waiting   => "Waiting"
+  :reprocess => "Due for reprocessing"
+}
+
+fn section(title: Str, entries: [Entry]) -> Text {
+  var text = "\n{title} ({entries.size})\n"
+  for entry in entries {
+    text.add("  {entry.title}\n")
+    for detail in entry.details { text.add("    - {detail}\n") }
+  }
+
+  text
+}
+
+fn pack_entry(id: PackId, found: Findings) -> Entry {
+  Entry {
+    title: Text(id),
+    details: found.faults.map(describe_fault) + found.gaps.map(describe_gap),
+  }
+}
+
+fn kit_entry(id: KitId, shortfall: Shortfall) -> Entry {
+  lacks = shortfall.lacks.map((instrument, count) => "lacks {count} × {instrument}")
+  unreleased = shortfall.unreleased.map(pack => "pack {pack} isn't released")
+  Entry { title: Text(id), details: lacks + unreleased }
+}
+
+fn hold_entry(hold: Hold) -> Entry {
+  since = hold.last_pass.map(at => "the pass at {tokyo.format(at)}") else "the records began"
+  until = hold.next_pass.map(at => "the pass at {tokyo.format(at)}") else "that test passes again"
+  Entry {
+    title: describe_test(hold.failure),
+    details: ["holds every load since {since}, until {until}"],
+  }
+}
+
+fn describe_fault(fault: Fault) -> Text {
+  match fault {
+    :held(hold) => "held by the failed {describe_test(hold.failure)}"
+    :cycle_unsuited(cycle, instrument) => "cycle {cycle} isn't accepted for {instrument}"
+    :limit_missed(miss) => describe_miss(miss)
+    :strip_failed(kind) => "the {kind} strip failed"
+    :wrapping_damaged(condition) => "the wrapping is {condition.name}"
+    :wrapping_unsuited(cycle, wrapping) => "cycle {cycle} isn't accepted for wrapping {wrapping}"
+    :expired(sterilized, shelf_days) => "expired: sterilized at {tokyo.format(sterilized)}, and keeps for {shelf_days.with_noun("day", "days")}"
+  }
+}
+
+fn describe_gap(gap: Gap) -> Text {
+  match gap {
+    :no_contents => "no contents are recorded"
+    :no_load => "no load is recorded"
+    :unknown_load(load) => "load {load} has no record"
+    :load_unfinished(finish) => "the load doesn't finish until {tokyo.format(finish)}"
+    :unknown_machine(machine) => "machine {machine} isn't in the tables"
+    :no_current_test(kind) => "no passing {kind} test covers the load"
+    :test_pending(run) => "no result yet for the {describe_test(run)}"
+    :unknown_instrument(instrument) => "{instrument} or its category isn't in the tables"
+    :no_reading(measure) => "the load has no reading of its {label(measure)}"
+    :no_strip(kind) => "no {kind} strip is recorded"
+    :strip_pending(kind) => "no result yet for the {kind} strip"
+    :no_wrapping => "no wrapping is recorded"
+    :unknown_wrapping(wrapping) => "wrapping {wrapping} isn't in the tables"
+    :wrapping_unchecked => "the wrapping hasn't been checked"
+  }
+}
+
+fn describe_test(run: MachineTest) -> Text {
+  "{run.kind} test of machine {run.machine} at {tokyo.format(run.at)}"
+}
+
+fn describe_miss(miss: Miss) -> Text {
+  reading = with_unit(miss.reading, miss.measure)
+  limit = with_unit(miss.demand.limit, miss.measure)
+  demands = if miss.reading < miss.demand.limit { "needs at least" } else { "allows at most" }
+  "the {label(miss.measure)} was {reading}, but {miss.demand.instrument} {demands} {limit}"
+}
+
+fn with_unit(amount: Amount, measure: Measure) -> Text {
+  "{amount.text().without_trailing_zeros()} {unit(measure)}"
+}
+
+table label(measure: Measure) -> Str {
+  :lowest_temperature  => "lowest temperature"
+  :highest_temperature => "highest temperature"
+  :holding_time        => "holding time"
+  :pressure            => "lowest pressure"
+  :drying_time         => "drying time"
+}
+
+table unit(measure: Measure) -> Str {
+  :lowest_temperature or :highest_temperature => "°C"
+  :holding_time or :drying_time               => "s"
+  :pressure                                   => "kPa"
+}
