@@ -64,6 +64,7 @@ pub fn assess(clinic: Records, now: Moment) -> Assessment fails BadRecord {
     every id: PackId { result.packs.has(id) == clinic.packs.has(id) }
   }
 
+  // A pack is released if and only if its evidence is complete and good.
   claim if succeeds {
     every id, pack in clinic.packs {
       result.packs.get(id) is some(found)
@@ -72,6 +73,7 @@ pub fn assess(clinic: Records, now: Moment) -> Assessment fails BadRecord {
     }
   }
 
+  // A kit is listed unless its released packs fill it.
   claim if succeeds {
     every id, kit in clinic.kits {
       result.incomplete_kits.has(id) == not kits.is_complete(id, kit, clinic.packs, result.packs)

@@ -1,0 +1,42 @@
+// Harms that must never happen, stated without repeating the rules that prevent them.
+import ./records { MachineTest, Pack, Records }
+import ./release { is_fit_for_use }
+
+// If the records of some passes are lost, or more failed or unread tests come to light, no pack is
+// released that wasn't before.
+pub proof fn worse_tests_release_nothing(
+  pack: Pack,
+  clinic: Records,
+  worse: List<MachineTest>,
+  now: Moment,
+) {
+  require every run in worse { run.outcome != :passed or clinic.machine_tests.has(run) }
+  require every run in clinic.machine_tests { run.outcome == :passed or worse.has(run) }
+  require not is_fit_for_use(pack, clinic, now)
+
+  claim not is_fit_for_use(pack, Records { ..clinic, machine_tests: worse }, now)
+}
+
+// An instrument that wouldn't be released alone isn't released by packing it with others.
+pub proof fn other_instruments_excuse_nothing(
+  alone: Pack,
+  mixed: Pack,
+  clinic: Records,
+  now: Moment,
+) {
+  require identical(mixed, Pack { ..alone, contents: mixed.contents })
+  require not alone.contents.is_empty()
+  require every instrument, _ in alone.contents { mixed.contents.has(instrument) }
+  require not is_fit_for_use(alone, clinic, now)
+
+  claim not is_fit_for_use(mixed, clinic, now)
+}
+
+// Once its load has finished, no pack is released just by sitting on the shelf.
+pub proof fn time_releases_nothing(pack: Pack, clinic: Records, now: Moment, later: Moment) {
+  require now <= later
+  require if pack.load is some(id) and clinic.loads.get(id) is some(load) { load.finished <= now }
+  require not is_fit_for_use(pack, clinic, now)
+
+  claim not is_fit_for_use(pack, clinic, later)
+}
