@@ -45,3 +45,8 @@ test "a failure with a mistyped machine or date is refused, since it would hold 
 test "a pack for a kit that isn't listed is refused" {
   expect findings_for(with_pack(Pack { ..good_pack(), kit: "exam" })) fails :unknown_kit(_, _)
 }
+
+test "an old pack waits if its wrapping, and so its shelf life, isn't known" {
+  expect findings_for(with_pack(Pack { ..good_pack(), wrapping: none }), "31 08:00")
+    == Findings { gaps: [:no_wrapping] }
+}
