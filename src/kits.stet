@@ -33,8 +33,9 @@ pub spec fn is_complete(
   every instrument, needed in kit.needs { supplied(id, instrument, packs, checked) >= needed }
 }
 
-// `checked` has the findings for each of the clinic's packs.
 pub fn find_incomplete(clinic: Records, checked: Map<PackId, Findings>) -> Map<KitId, Shortfall> {
+  require clinic.packs.all((id, _) => checked.has(id))
+
   claim every id, kit in clinic.kits {
     result.has(id) == not is_complete(id, kit, clinic.packs, checked)
   }
