@@ -17,3 +17,26 @@
 5. A pack with a failed strip, or with damaged or expired wrapping, is never released.
 6. A pack whose evidence is all there, and all good, is released.
 7. A kit is reported as incomplete unless released packs supply everything that it needs.
+
+## Other rules
+- With no earlier pass, a hold reaches back to the machine's first load.
+- Ties go against release. A pass at the same time as a failure doesn't limit its hold, and a load
+  that was running at the time of the pass at either end of a hold is held.
+- A pass covers the load that it ran in and later ones, and never an earlier one.
+- A failed or unread machine test or strip counts even if the tables don't ask for its kind.
+- The most demanding instrument is found for each reading, since one may need the longest time while
+  another stands the least heat. A reading exactly at its limit meets it.
+- One kind of strip never stands in for another.
+- Shelf life counts from the day that the load started.
+- A pack with both a fault and missing evidence is due for reprocessing.
+- A kit counts only the packs that name it, and needs only enough of them to be released.
+- Names match exactly, so `A` and full-width `Ａ` differ. They may be in any language, but not blank
+  or with control characters.
+- An unknown load, instrument, category or wrapping, or a load's unknown machine, leaves a pack
+  waiting. A cycle that isn't listed for one of its instruments, or its wrapping, is a fault.
+- The records are refused whole if a machine test is on an unknown machine or dated after the time
+  of the report, since a failure could then hold the wrong loads. So `--at` can't look back past the
+  latest test. They're also refused for an unlisted kit, a repeated id or an unknown field.
+- Each machine needs at least one kind of test, and each category at least one kind of strip.
+- A time needs its offset from UTC. A reading or a limit has at most two decimal places, and is
+  never rounded.
