@@ -6,6 +6,8 @@
 - **Does a hold reach past the failed test?** Here it does, up to the next pass of the same kind.
 - **Should a test with no result yet, such as a spore test in the incubator, stop earlier loads?**
   Here it stops only the loads from that test on. Otherwise the whole shelf would wait every week.
+- **May a machine test's outcome be left out?** Here it may not, and the records are refused. Read
+  as `pending`, a failure that someone forgot to write would release the loads before it.
 - **Does one bad pack condemn its load?** Here a failed strip, a damaged wrapping or an instrument
   that the cycle didn't suit counts against that pack alone.
 

@@ -37,14 +37,15 @@ Replace them with those for your own machines and instruments. A field marked ? 
 | `tables.instruments` | `category` |
 | `tables.categories` | `strips`: the kinds that it needs. `cycles`: those that suit it, each with `min_celsius`, `max_celsius`, `min_hold_seconds`, `min_kpa`?, `min_drying_seconds`? |
 | `tables.wrappings` | `cycles` that suit it, `shelf_days` |
-| `machine_tests`? | `machine`, `kind`, `at` (when it ran, not when it was read), `outcome`? |
+| `machine_tests`? | `machine`, `kind`, `at` (when it ran, not when it was read), `outcome` |
 | `loads`? | `machine`, `cycle`, `started`, `finished`, `readings`?: `lowest_celsius`?, `highest_celsius`? and `lowest_kpa`? during the holding time, `hold_seconds`?, `drying_seconds`? |
 | `packs`? | `contents`? (a count of each instrument), `load`?, `wrapping`?, `condition`?, `strips`? (each a `kind` and an `outcome`?), `kit`? |
 | `kits`? | `needs`: a count of each instrument |
 
 An outcome is `passed`, `failed` or `pending`. A condition is `intact`, `torn`, `wet`, `opened` or
-`unchecked`. The last of each is the default. Days are calendar days in Tokyo, counting the first,
-so a test that lasts 1 day lasts until midnight.
+`unchecked`. The last of each is the default, but a machine test has to give its outcome, even if
+that's `pending`. Days are calendar days in Tokyo, counting the first, so a test that lasts 1 day
+lasts until midnight.
 
 When a pending result is read, or a pack is reprocessed, replace its entry. Keep old machine tests,
 since a hold is worked out from them, but drop packs that have left the shelf. The time taken grows

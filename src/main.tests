@@ -46,6 +46,13 @@ test "a mistake in the records is located, and nothing is released" with scenari
   })
 }
 
+test "a machine test with no outcome is refused, since it may have failed" with scenarios {
+  with_tool(() => {
+    expect run_command(at_opening, input: morning.replace(`, "outcome": "failed"`, ""))
+      == refused(1, `"machine_tests[3].outcome": is needed`)
+  })
+}
+
 test "a missing file or a bad option exits with 2" with scenarios {
   with_tool(() => {
     expect run_command("x") == refused(2, `"x": no such file or folder`)

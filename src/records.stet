@@ -66,8 +66,9 @@ pub data Readings {
   where not (lowest_celsius is some(low) and highest_celsius is some(high) and low > high),
     "has lowest_celsius above highest_celsius"
 
-// `at` is when the test ran in the machine, and not when its result was read.
-pub data MachineTest { machine: MachineId, kind: TestKind, at: Moment, outcome: Outcome = :pending }
+// `at` is when the test ran in the machine, and not when its result was read. `outcome` has no
+// default, since even `pending` would let go of the earlier loads that a failure holds.
+pub data MachineTest { machine: MachineId, kind: TestKind, at: Moment, outcome: Outcome }
 
 pub fn MachineTest.is_pass_of(self, machine: MachineId, kind: TestKind) -> Bool {
   @outcome == :passed and @machine == machine and @kind == kind
