@@ -34,7 +34,8 @@ fn main() -> u8 {
     return report_error(1, report.describe_bad_record(e))
   }
 
-  io.with_stdout(print => print(report.render(assessment))) catch e {
+  // Any other way of printing would be killed by a closed pipe, and never reach this exit code.
+  io.write_stdout(report.render(assessment)) catch e {
     return report_error(3, "the report is incomplete: {e}")
   }
 

@@ -1,5 +1,5 @@
 // These tests run the real main on a simulated machine.
-import server/scenarios { CommandResult, run_command }
+import server/scenarios { CommandResult, run_command, start_command }
 import ./samples { morning, morning_report }
 
 const at_opening = "--at 2027-01-08T08:30:00+09:00"
@@ -58,5 +58,17 @@ test "a missing file or a bad option exits with 2" with scenarios {
     expect run_command("x") == refused(2, `"x": no such file or folder`)
     expect run_command("morning.json --at tomorrow")
       == refused(2, "--at must be a date and time, such as 2026-01-02T03:04:05Z (see --help)")
+  })
+}
+
+test "a report that nobody is left to read exits with 3" with scenarios {
+  with_tool(() => {
+    tool = start_command(at_opening)
+    tool.close_output()
+    tool.type_text(morning)
+    tool.close_input()
+    expect tool.wait_for_exit(1s) == 3
+    expect tool.stderr()
+      == "pack-release: the report is incomplete: \"standard output\": it's closed\n"
   })
 }

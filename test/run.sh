@@ -14,3 +14,9 @@ code=0
 test "$code" = 1
 test ! -s out
 grep -q 'ends too soon' err
+
+# A report that can't be written, as on a full disk, exits with 3.
+code=0
+"$PROGRAM" "$examples/morning.json" --at 2027-01-08T08:30:00+09:00 > /dev/full 2> err || code=$?
+test "$code" = 3
+grep -qxF 'pack-release: the report is incomplete: "standard output": the disk is full' err
