@@ -1,3 +1,4 @@
+import ./cycles { Demand }
 import ./samples { helix, january, morning, morning_report }
 
 test "the example's report" {
@@ -15,13 +16,60 @@ test "a hold with no pass before it, that has ended" {
     == ["holds every load since the records began, until the pass at 2027-01-06 08:40"]
 }
 
-test "too much heat names the instrument that stands the least" {
-  demand = cycles.Demand { instrument: "mirror", limit: 130 }
-  expect describe_miss(Miss { measure: :highest_temperature, reading: 136.5, demand })
-    == "the highest temperature was 136.5 °C, but mirror allows at most 130 °C"
+fn hold_of(failure: MachineTest) -> Hold { Hold { failure, last_pass: none, next_pass: none } }
+
+test describe_fault {
+  :held(hold_of(helix("06 08:00", :failed))) => "held by the failed helix test of machine A at 2027-01-06 08:00"
+  :cycle_unsuited("N134", "handpiece")       => "cycle N134 isn't accepted for handpiece"
+  :strip_failed("type 5")                    => "the type 5 strip failed"
+  :wrapping_damaged(:torn)                   => "the wrapping is torn"
+  :wrapping_damaged(:wet)                    => "the wrapping is wet"
+  :wrapping_damaged(:opened)                 => "the wrapping is opened"
+  :wrapping_unsuited("N134", "pouch")        => "cycle N134 isn't accepted for wrapping pouch"
+  :expired(january("05 08:30"), 1)           => "expired: sterilized at 2027-01-05 08:30, and keeps for 1 day"
+  :expired(january("05 08:30"), 14)          => "expired: sterilized at 2027-01-05 08:30, and keeps for 14 days"
 }
 
-test "an expired pack says when it was sterilized" {
-  expect describe_fault(:expired(sterilized: january("05 08:30"), shelf_days: 1))
-    == "expired: sterilized at 2027-01-05 08:30, and keeps for 1 day"
+fn miss_wording(measure: Measure, reading: Amount, limit: Amount) -> Text {
+  demand = Demand { instrument: "mirror", limit }
+  describe_fault(:limit_missed(Miss { measure, reading, demand }))
+}
+
+test miss_wording {
+  :lowest_temperature, 133.99, 134 => "the lowest temperature was 133.99 °C, but mirror needs at least 134 °C"
+  :highest_temperature, 136.5, 130 => "the highest temperature was 136.5 °C, but mirror allows at most 130 °C"
+  :holding_time, 200, 210          => "the holding time was 200 s, but mirror needs at least 210 s"
+  :pressure, 202.5, 203            => "the lowest pressure was 202.5 kPa, but mirror needs at least 203 kPa"
+  :drying_time, 0, 600             => "the drying time was 0 s, but mirror needs at least 600 s"
+}
+
+test describe_gap {
+  :no_contents                               => "no contents are recorded"
+  :no_load                                   => "no load is recorded"
+  :unknown_load("L2")                        => "load L2 has no record"
+  :load_unfinished(january("05 09:45"))      => "the load doesn't finish until 2027-01-05 09:45"
+  :unknown_machine("C")                      => "machine C isn't in the tables"
+  :no_current_test("spore")                  => "no passing spore test covers the load"
+  :test_pending(helix("06 08:00", :pending)) => "no result yet for the helix test of machine A at 2027-01-06 08:00"
+  :unknown_instrument("laser")               => "laser or its category isn't in the tables"
+  :no_reading(:pressure)                     => "the load has no reading of its lowest pressure"
+  :no_strip("type 5")                        => "no type 5 strip is recorded"
+  :strip_pending("type 5")                   => "no result yet for the type 5 strip"
+  :no_wrapping                               => "no wrapping is recorded"
+  :unknown_wrapping("foil")                  => "wrapping foil isn't in the tables"
+  :wrapping_unchecked                        => "the wrapping hasn't been checked"
+}
+
+test "a pack's entry gives all of its reasons, with the faults first" {
+  found = Findings {
+    faults: [:wrapping_damaged(:wet), :strip_failed("type 5")],
+    gaps: [:no_contents, :no_load],
+  }
+
+  expect pack_entry("P1", found).details == [
+    "the wrapping is wet",
+    "the type 5 strip failed",
+    "no contents are recorded",
+    "no load is recorded",
+  ]
 }
