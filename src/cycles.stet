@@ -33,8 +33,27 @@ spec fn reaches(reading: Amount?, minimum: Amount?) -> Bool {
   reading is some(value) and value >= least
 }
 
+// The instrument is in the tables, and they don't allow this cycle for it, or a reading that's on
+// record misses one of its limits.
+pub spec fn is_unsuited(instrument: InstrumentName, load: Load, accepted: Tables) -> Bool {
+  entry = accepted.instruments.get(instrument) else return false
+  category = accepted.categories.get(entry.category) else return false
+  limits = category.cycles.get(load.cycle) else return true
+  readings = load.readings
+  is_below(readings.lowest_celsius, limits.min_celsius)
+    or is_below(limits.max_celsius, readings.highest_celsius)
+    or is_below(readings.hold_seconds, limits.min_hold_seconds)
+    or is_below(readings.lowest_kpa, limits.min_kpa)
+    or is_below(readings.drying_seconds, limits.min_drying_seconds)
+}
+
+spec fn is_below(first: Amount?, second: Amount?) -> Bool {
+  first is some(low) and second is some(high) and low < high
+}
+
 pub fn check_cycle(contents: [InstrumentName], load: Load, accepted: Tables) -> Findings {
   claim result.is_clear() == every instrument in contents { is_suited(instrument, load, accepted) }
+  claim result.has_fault() == any instrument in contents { is_unsuited(instrument, load, accepted) }
 
   var found = check_listed(contents, load.cycle, accepted)
   for measure in Measure.all { found.add(check_reading(measure, contents, load, accepted)) }
@@ -44,6 +63,9 @@ pub fn check_cycle(contents: [InstrumentName], load: Load, accepted: Tables) -> 
 fn check_listed(contents: [InstrumentName], cycle: CycleName, accepted: Tables) -> Findings {
   claim result.is_clear()
     == every instrument in contents { accepted.limits_for(instrument, cycle) is not none }
+  claim result.has_fault() == any instrument in contents {
+    accepted.category_of(instrument) is not none and accepted.limits_for(instrument, cycle) is none
+  }
 
   var found = Findings {}
   for instrument in contents {
@@ -68,6 +90,13 @@ fn check_reading(
         and measure.limit_in(limits) is some(limit) {
       measure.reading_in(load.readings) is some(reading) and measure.meets(reading, limit)
     }
+  }
+
+  claim result.has_fault() == any instrument in contents {
+    accepted.limits_for(instrument, load.cycle) is some(limits)
+      and measure.limit_in(limits) is some(limit)
+      and measure.reading_in(load.readings) is some(reading)
+      and not measure.meets(reading, limit)
   }
 
   demand = strictest(measure, contents, load.cycle, accepted) else return Findings {}

@@ -44,6 +44,23 @@ pub spec fn is_good_load(load: Load, pack: Pack, clinic: Records, now: Moment) -
     and not holds.is_held(load, clinic.machine_tests)
 }
 
+// Something on record counts against the pack. Evidence that's only missing never does.
+pub spec fn is_spoiled(pack: Pack, clinic: Records, now: Moment) -> Bool {
+  opaque
+  pack.condition is :torn | :wet | :opened
+    or pack.strips.any(strip => strip.outcome == :failed)
+    or (pack.load is some(id)
+      and clinic.loads.get(id) is some(load)
+      and is_bad_load(load, pack, clinic, now))
+}
+
+pub spec fn is_bad_load(load: Load, pack: Pack, clinic: Records, now: Moment) -> Bool {
+  opaque
+  holds.is_held(load, clinic.machine_tests)
+    or (any instrument, _ in pack.contents { cycles.is_unsuited(instrument, load, clinic.tables) })
+    or wrappings.is_badly_wrapped(pack, load, clinic.tables, now)
+}
+
 pub spec fn is_in_held_load(pack: Pack, clinic: Records) -> Bool {
   opaque
   pack.load is some(id)
@@ -70,6 +87,17 @@ pub fn assess(clinic: Records, now: Moment) -> Assessment fails BadRecord {
       result.packs.get(id) is some(found)
         and (found.status() == :released) == is_fit_for_use(pack, clinic, now)
         and if is_in_held_load(pack, clinic) { found.status() == :reprocess }
+    }
+  }
+
+  // A pack is due for reprocessing if and only if something is known against it. Any other pack
+  // that isn't fit for use is waiting.
+  claim if succeeds {
+    every id, pack in clinic.packs {
+      result.packs.get(id) is some(found)
+        and (found.status() == :reprocess) == is_spoiled(pack, clinic, now)
+        and (found.status() == :waiting)
+          == not (is_spoiled(pack, clinic, now) or is_fit_for_use(pack, clinic, now))
     }
   }
 
@@ -110,6 +138,7 @@ spec fn are_holds_of(all_holds: [Hold], tests: [MachineTest]) -> Bool {
 fn check_pack(pack: Pack, clinic: Records, all_holds: [Hold], now: Moment) -> Findings {
   proved require are_holds_of(all_holds, clinic.machine_tests)
   claim result.is_clear() == is_fit_for_use(pack, clinic, now)
+  claim result.has_fault() == is_spoiled(pack, clinic, now)
   claim if is_in_held_load(pack, clinic) { result.has_fault() }
 
   var found = wrappings.check_condition(pack.condition)
@@ -129,7 +158,7 @@ fn check_pack(pack: Pack, clinic: Records, all_holds: [Hold], now: Moment) -> Fi
 fn check_load(load: Load, pack: Pack, clinic: Records, all_holds: [Hold], now: Moment) -> Findings {
   proved require are_holds_of(all_holds, clinic.machine_tests)
   claim result.is_clear() == is_good_load(load, pack, clinic, now)
-  claim if holds.is_held(load, clinic.machine_tests) { result.has_fault() }
+  claim result.has_fault() == is_bad_load(load, pack, clinic, now)
 
   var found = machines.check_machine(load, clinic.tables.machines, clinic.machine_tests, all_holds)
   if load.finished > now { found.gaps.push(:load_unfinished(load.finished)) }

@@ -1,6 +1,6 @@
 // Harms that must never happen, stated without repeating the rules that prevent them.
 import ./records { MachineTest, Pack, Records }
-import ./release { is_fit_for_use }
+import ./release { is_fit_for_use, is_spoiled }
 
 // If the records of some passes are lost, or more failed or unread tests come to light, no pack is
 // released that wasn't before.
@@ -39,4 +39,32 @@ pub proof fn time_releases_nothing(pack: Pack, clinic: Records, now: Moment, lat
   require not is_fit_for_use(pack, clinic, now)
 
   claim not is_fit_for_use(pack, clinic, later)
+}
+
+// Nor does a pack that's due for reprocessing go back to waiting, however long it sits.
+pub proof fn time_clears_no_fault(pack: Pack, clinic: Records, now: Moment, later: Moment) {
+  require now <= later
+  require is_spoiled(pack, clinic, now)
+
+  claim is_spoiled(pack, clinic, later)
+}
+
+// Testing a machine again after it has failed doesn't rescue a pack from a load that had already
+// started, whatever the result. `retest` comes after every test on record.
+pub proof fn retest_clears_no_fault(
+  pack: Pack,
+  clinic: Records,
+  retested: List<MachineTest>,
+  retest: MachineTest,
+  now: Moment,
+) {
+  require retested == clinic.machine_tests + [retest]
+  require every run in clinic.machine_tests { run.at <= retest.at }
+  require if pack.load is some(id) and clinic.loads.get(id) is some(load) {
+    load.started <= retest.at
+  }
+
+  require is_spoiled(pack, clinic, now)
+
+  claim is_spoiled(pack, Records { ..clinic, machine_tests: retested }, now)
 }

@@ -19,8 +19,17 @@ pub spec fn is_well_wrapped(pack: Pack, load: Load, accepted: Tables, now: Momen
     and tokyo.day_of(now) < tokyo.day_of(load.started) + wrapping.shelf_days
 }
 
+// The wrapping is in the tables, and it didn't suit the cycle or its shelf life is over.
+pub spec fn is_badly_wrapped(pack: Pack, load: Load, accepted: Tables, now: Moment) -> Bool {
+  name = pack.wrapping else return false
+  wrapping = accepted.wrappings.get(name) else return false
+  not wrapping.cycles.has(load.cycle)
+    or tokyo.day_of(now) >= tokyo.day_of(load.started) + wrapping.shelf_days
+}
+
 pub fn check_wrapping(pack: Pack, load: Load, accepted: Tables, now: Moment) -> Findings {
   claim result.is_clear() == is_well_wrapped(pack, load, accepted, now)
+  claim result.has_fault() == is_badly_wrapped(pack, load, accepted, now)
 
   name = pack.wrapping else return Findings { gaps: [:no_wrapping] }
   wrapping = accepted.wrappings.get(name) else return Findings { gaps: [:unknown_wrapping(name)] }
