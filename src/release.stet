@@ -101,6 +101,20 @@ pub fn assess(clinic: Records, now: Moment) -> Assessment fails BadRecord {
     }
   }
 
+  // Each failed test is listed, with how far it casts doubt.
+  claim if succeeds { holds.are_exact(result.holds, clinic.machine_tests) }
+
+  // No pack is released from a load that a listed hold covers, so the two never disagree.
+  claim if succeeds {
+    every id, pack in clinic.packs {
+      if pack.load is some(load_id)
+          and clinic.loads.get(load_id) is some(load)
+          and result.holds.any(hold => hold.covers(load)) {
+        result.packs.get(id) is some(found) and found.status() == :reprocess
+      }
+    }
+  }
+
   // A kit is listed unless its released packs fill it.
   claim if succeeds {
     every id, kit in clinic.kits {
