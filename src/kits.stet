@@ -33,11 +33,49 @@ pub spec fn is_complete(
   every instrument, needed in kit.needs { supplied(id, instrument, packs, checked) >= needed }
 }
 
+// It lacks just the instruments that the kit is short of, each by the difference, and names just
+// the kit's own packs that aren't released.
+pub spec fn is_shortfall_of(
+  listed: Shortfall,
+  id: KitId,
+  kit: Kit,
+  packs: Map<PackId, Pack>,
+  checked: Map<PackId, Findings>,
+) -> Bool {
+  opaque
+  (every instrument, _ in listed.lacks { kit.needs.has(instrument) })
+    and (every instrument, needed in kit.needs {
+      (listed.lacks.get(instrument) else 0)
+        == max(needed - supplied(id, instrument, packs, checked), 0)
+    })
+    and are_unreleased(listed.unreleased, id, packs, checked)
+}
+
+spec fn are_unreleased(
+  ids: [PackId],
+  kit: KitId,
+  packs: Map<PackId, Pack>,
+  checked: Map<PackId, Findings>,
+) -> Bool {
+  opaque
+  every id: PackId {
+    ids.has(id)
+      == (packs.get(id) is some(pack)
+        and pack.kit == kit
+        and checked.get(id) is some(found)
+        and found.status() != :released)
+  }
+}
+
 pub fn find_incomplete(clinic: Records, checked: Map<PackId, Findings>) -> Map<KitId, Shortfall> {
   require clinic.packs.all((id, _) => checked.has(id))
 
   claim every id, kit in clinic.kits {
     result.has(id) == not is_complete(id, kit, clinic.packs, checked)
+  }
+
+  claim every id, listed in result {
+    clinic.kits.get(id) is some(kit) and is_shortfall_of(listed, id, kit, clinic.packs, checked)
   }
 
   var incomplete = Map<KitId, Shortfall>()
@@ -55,18 +93,33 @@ fn shortfall(
   checked: Map<PackId, Findings>,
 ) -> Shortfall? {
   claim (result is none) == is_complete(id, kit, packs, checked)
+  claim if result is some(listed) { is_shortfall_of(listed, id, kit, packs, checked) }
 
   var lacks = Map<InstrumentName, Count>()
   for instrument, needed in kit.needs {
+    invariant every short, _ in lacks { kit.needs.has(short) and not _rest.has(short) }
+    invariant every done, count in kit.needs {
+      _rest.has(done)
+        or (lacks.get(done) else 0) == max(count - supplied(id, done, packs, checked), 0)
+    }
+
     if count_lacking(id, instrument, needed, packs, checked) is some(count) {
       lacks[instrument] = count
     }
   }
 
   if lacks.is_empty() { return none }
-  unreleased =
-    packs.filter((pack_id, pack) => pack.kit == id and checked[pack_id].status() != :released)
-  Shortfall { lacks, unreleased: unreleased.keys() }
+  Shortfall { lacks, unreleased: unreleased_packs(id, packs, checked) }
+}
+
+fn unreleased_packs(
+  kit: KitId,
+  packs: Map<PackId, Pack>,
+  checked: Map<PackId, Findings>,
+) -> List<PackId> {
+  claim are_unreleased(result, kit, packs, checked)
+
+  packs.filter((id, pack) => pack.kit == kit and checked[id].status() != :released).keys()
 }
 
 fn count_lacking(

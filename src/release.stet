@@ -122,6 +122,14 @@ pub fn assess(clinic: Records, now: Moment) -> Assessment fails BadRecord {
     }
   }
 
+  // Only the clinic's kits are listed, each with exactly what it lacks and its unreleased packs.
+  claim if succeeds {
+    every id, listed in result.incomplete_kits {
+      clinic.kits.get(id) is some(kit)
+        and kits.is_shortfall_of(listed, id, kit, clinic.packs, result.packs)
+    }
+  }
+
   refuse_bad_records(clinic, now)
   all_holds = holds.find_holds(clinic.machine_tests)
   var packs = Map<PackId, Findings>()
