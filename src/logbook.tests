@@ -1,11 +1,13 @@
 // Compares the printed report with what someone would conclude by reading the sterilizers' logbook
-// from the top. The model compares no times, and the library gets the tests shuffled.
+// from the top. The model compares no times, and the library gets JSON with the tests shuffled.
+import json
 import random
+import time
 import ./findings { Status }
 import ./records { Load, LoadId, MachineTest, Outcome, Pack, PackId, Records }
 import ./release
 import ./report
-import ./samples { clinic_tables, good_pack, january, load_at }
+import ./samples { clinic_tables, good_pack, good_readings, january }
 import ./tables { Machine, MachineId, TestKind }
 
 type Sterilizer = a | b
@@ -15,114 +17,290 @@ table Kind | days: Int {
   spore    | 3
 }
 
-// What may be wrong with a pack or its load, and where that alone would leave the pack.
-table Flaw            | status: Status {
-  no_contents         | :waiting
-  unlisted_instrument | :waiting
-  no_wrapping         | :waiting
-  unchecked           | :waiting
-  no_strips           | :waiting
-  unread_strip        | :waiting
-  no_pressure         | :waiting
-  wet                 | :reprocess
-  failed_strip        | :reprocess
-  short_hold          | :reprocess
-  wrong_cycle         | :reprocess
-}
+type PackFlaw =
+  | no_contents
+  | unlisted_instrument
+  | no_wrapping
+  | unchecked
+  | no_strips
+  | unread_strip
+  | wet
+  | failed_strip
 
-type Line =
-  | next_day
-  | all_tests_pass(Sterilizer)
-  | one_test(Sterilizer, Kind, Outcome)
-  | good_load(Sterilizer)
-  | flawed_load(Sterilizer, Flaw)
+// The first two matter only to a handpiece.
+type LoadFlaw = no_pressure | short_hold | wrong_cycle
 
-// Each line takes a minute, so that a day's lines never run past midnight.
+// A pack of two mirrors, and perhaps a handpiece.
+data Item { with_handpiece: Bool, flaw: PackFlaw? }
+type Items = List<Item> where it.size <= 3
+
+// A load ends so many steps after the one that it starts in, so tests may run during it.
+type Steps = Int where 0 <= it <= 2
+data Batch { machine: Sterilizer, lasts: Steps, flaw: LoadFlaw?, items: Items }
+data Check { machine: Sterilizer, kind: Kind, outcome: Outcome }
+
+type Event = next_day | all_tests_pass(Sterilizer) | one_test(Check) | load(Batch)
+
+// A tied line has the same time as the one above it.
+data Line { event: Event, is_tied: Bool }
+
+// A line takes at most a minute, so that a day's lines never run past midnight.
 type Logbook = List<Line> where it.size <= 500
 
-// What the reader knows so far about one kind of test on one machine.
-data Standing {
-  days_left: Int = 0,
-  has_failed: Bool = false,
-  is_unread: Bool = false,
-  packs_since_pass: List<Int> = [],
+// All that happens at one time.
+data Step {
+  at: Moment,
+  is_new_day: Bool = false,
+  checks: List<Check> = [],
+  batches: List<Batch> = [],
 }
 
-// A pack whose wrapping isn't recorded has no shelf life to outlast.
-data Shelved { status: Status, can_expire: Bool, age_in_days: Int = 0 }
-
-fn Shelved.worsen(edit self, status: Status) {
-  if @status != :reprocess { @status = status }
-}
-
-// Each load has one pack. Returns their statuses in order.
-fn read_logbook(lines: Logbook) -> List<Status> {
-  var standings = [[Standing {}, Standing {}], [Standing {}, Standing {}]]
-  var shelf = List<Shelved>()
+// The last step is empty, and is when the report is made.
+fn steps_of(lines: Logbook) -> List<Step> {
+  var steps = List<Step>(), step = Step { at: january("01 08:55") }
   for line in lines {
-    match line {
-      :next_day => {
-        for edit machine in standings {
-          for edit standing in machine { standing.days_left -= 1 }
-        }
+    if line.event is :next_day {
+      steps.push(replace(edit step, Step { at: step.at + 24h, is_new_day: true }))
+    } else if not line.is_tied {
+      steps.push(replace(edit step, Step { at: step.at + 1m }))
+    }
 
-        for edit pack in shelf { pack.age_in_days += 1 }
-      }
+    match line.event {
+      :next_day => {}
       :all_tests_pass(machine) => for kind in Kind.all {
-        standings[Int(machine)][Int(kind)] = Standing { days_left: kind.days }
+        step.checks.push(Check { machine, kind, outcome: :passed })
       }
-      :one_test(machine, kind, outcome) => {
-        edit standing = standings[Int(machine)][Int(kind)]
-        match outcome {
-          :passed => standing = Standing { days_left: kind.days }
-          :pending => standing.is_unread = true
-          :failed => {
-            standing.has_failed = true
-            for pack in standing.packs_since_pass { shelf[pack].worsen(:reprocess) }
-          }
-        }
-      }
-      :good_load(machine) | :flawed_load(machine, _) => {
-        var pack = Shelved {
-          status: if line is :flawed_load(_, flaw) { flaw.status } else { :released },
-          can_expire: line is not :flawed_load(_, :no_wrapping),
-        }
-
-        for edit standing in standings[Int(machine)] {
-          standing.packs_since_pass.push(shelf.size)
-          if standing.has_failed { pack.worsen(:reprocess) }
-          if standing.is_unread or standing.days_left <= 0 { pack.worsen(:waiting) }
-        }
-
-        shelf.push(pack)
-      }
+      :one_test(check) => step.checks.push(check)
+      :load(batch) => step.batches.push(batch)
     }
   }
 
-  shelf.map(pack => if pack.can_expire and pack.age_in_days >= 14 {
-    Status.reprocess
-  } else {
-    pack.status
-  })
+  steps + [step, Step { at: step.at + 1m }]
 }
 
-fn Flaw.apply(self, edit pack: Pack, edit load: Load) {
-  match self {
+// A load that outlasts the logbook ends a minute after the report.
+fn time_of(index: Int, steps: [Step]) -> Moment {
+  steps.get(index)?.at else (steps[steps.size - 1].at + 1m)
+}
+
+// The model
+
+fn clock(at: Moment) -> Text { time.format(at + 9h).first_bytes(16).replace("T", " ") }
+
+fn Check.title(self, at: Moment) -> Text {
+  "{@kind.name} test of machine {@machine.name} at {clock(at)}"
+}
+
+// What the reader knows so far about one kind of test on one machine. The lists start again at
+// each pass.
+data Standing {
+  days_left: Int = 0,
+  failures: List<Text> = [],
+  unread: List<Text> = [],
+  loads: List<Int> = [],
+}
+
+// What the reader knows so far about one load.
+data Shelved {
+  batch: Batch,
+  started: Moment,
+  last_step: Int,
+  age_in_days: Int = 0,
+  failures: List<Text> = [],
+  unread: List<Text> = [],
+  untested: List<Kind> = [],
+}
+
+data Reader { standings: Map<(Sterilizer, Kind), Standing> = Map(), shelf: List<Shelved> = [] }
+
+// Ties go against release, so loads start before the step's tests and end after them, and a
+// failure counts both before and after a pass.
+fn Reader.read_step(edit self, index: Int, step: Step) {
+  if step.is_new_day {
+    for _, edit standing in @standings { standing.days_left -= 1 }
+    for edit load in @shelf { load.age_in_days += 1 }
+  }
+
+  for batch in step.batches {
+    @start(Shelved { batch, started: step.at, last_step: index + batch.lasts })
+  }
+
+  for check in step.checks.filter(check => check.outcome == :failed) { @recall(check, step.at) }
+  for check in step.checks.filter(check => check.outcome == :passed) { @pass(check, index) }
+  for check in step.checks {
+    title = check.title(step.at)
+    if check.outcome == :failed { @standing(check.machine, check.kind).failures.push(title) }
+    if check.outcome == :pending {
+      @standing(check.machine, check.kind).unread.push(title)
+      for load in @running(check.machine, index) { @shelf[load].unread.push(title) }
+    }
+  }
+}
+
+fn Reader.standing(edit self, machine: Sterilizer, kind: Kind) -> edit Standing {
+  @standings.get_or_insert((machine, kind), Standing {})
+}
+
+fn Reader.running(self, machine: Sterilizer, index: Int) -> List<Int> {
+  List
+    .filled_by(@shelf.size, load => Int(load))
+    .filter(load => @shelf[load].batch.machine == machine and @shelf[load].last_step >= index)
+}
+
+fn Reader.start(edit self, take load: Shelved) {
+  number = @shelf.size
+  for kind in Kind.all {
+    edit standing = @standing(load.batch.machine, kind)
+    standing.loads.push(number)
+    load.failures += standing.failures
+    load.unread += standing.unread
+    if standing.days_left <= 0 { load.untested.push(kind) }
+  }
+
+  @shelf.push(load)
+}
+
+fn Reader.recall(edit self, failure: Check, at: Moment) {
+  loads = copy @standing(failure.machine, failure.kind).loads
+  for load in loads { @shelf[load].failures.push(failure.title(at)) }
+}
+
+fn Reader.pass(edit self, check: Check, index: Int) {
+  loads = @running(check.machine, index)
+  for load in loads { @shelf[load].untested.retain(kind => kind != check.kind) }
+  @standings[(check.machine, check.kind)] = Standing { days_left: check.kind.days, loads }
+}
+
+fn Item.has_handpiece(self) -> Bool { @with_handpiece and @flaw != :no_contents }
+
+fn Shelved.faults(self, item: Item) -> List<Text> {
+  var faults = @failures.map(title => "held by the failed {title}")
+  if item.flaw == :wet { faults.push("the wrapping is wet") }
+  if item.flaw == :failed_strip { faults.push("the type 5 strip failed") }
+  if item.has_handpiece() {
+    if @batch.flaw == :wrong_cycle { faults.push("cycle N134 isn't accepted for handpiece") }
+    if @batch.flaw == :short_hold {
+      faults.push("the holding time was 200 s, but handpiece needs at least 210 s")
+    }
+  }
+
+  // A pack whose wrapping isn't recorded has no shelf life to outlast.
+  if item.flaw != :no_wrapping {
+    if @batch.flaw == :wrong_cycle { faults.push("cycle N134 isn't accepted for wrapping pouch") }
+    if @age_in_days >= 14 {
+      faults.push("expired: sterilized at {clock(@started)}, and keeps for 14 days")
+    }
+  }
+
+  faults
+}
+
+fn Shelved.gaps(self, item: Item, steps: [Step]) -> List<Text> {
+  var gaps = @unread.map(title => "no result yet for the {title}")
+  gaps += @untested.map(kind => "no passing {kind.name} test covers the load")
+  if @last_step >= steps.size {
+    gaps.push("the load doesn't finish until {clock(time_of(@last_step, steps))}")
+  }
+
+  if item.has_handpiece() and @batch.flaw == :no_pressure {
+    gaps.push("the load has no reading of its lowest pressure")
+  }
+
+  match item.flaw else return gaps {
+    :no_contents => gaps.push("no contents are recorded")
+    :unlisted_instrument => gaps.push("laser or its category isn't in the tables")
+    :no_wrapping => gaps.push("no wrapping is recorded")
+    :unchecked => gaps.push("the wrapping hasn't been checked")
+    :unread_strip => gaps.push("no result yet for the type 4 strip")
+    :no_strips => {
+      gaps.push("no type 4 strip is recorded")
+      if item.has_handpiece() { gaps.push("no type 5 strip is recorded") }
+    }
+    :wet | :failed_strip => {}
+  }
+
+  gaps
+}
+
+// An entry of the report. Its details are sorted, since their order follows the shuffled tests.
+data Entry { title: Text, details: List<Text> }
+data Verdict { item: Item, status: Status, entry: Entry }
+
+fn read_logbook(steps: [Step]) -> Reader {
+  var reader = Reader {}
+  for index, step in steps { reader.read_step(index, step) }
+  reader
+}
+
+// The packs are numbered in order.
+fn Reader.verdicts(self, steps: [Step]) -> List<Verdict> {
+  var verdicts = List<Verdict>()
+  for load in @shelf {
+    for item in load.batch.items {
+      faults = load.faults(item)
+      details = (faults + load.gaps(item, steps)).sorted()
+      status: Status = if not faults.is_empty() {
+        :reprocess
+      } else if details.is_empty() {
+        :released
+      } else {
+        :waiting
+      }
+
+      verdicts.push(Verdict { item, status, entry: Entry { title: "{verdicts.size}", details } })
+    }
+  }
+
+  verdicts
+}
+
+// The same logbook, as records
+
+fn Item.record(self, load: LoadId) -> Pack {
+  var pack = Pack { ..good_pack(), load }
+  if not @with_handpiece { pack.contents = Map.of_pairs([("mirror", 2)]) }
+  match @flaw else return pack {
     :no_contents => pack.contents.clear()
     :unlisted_instrument => pack.contents["laser"] = 1
     :no_wrapping => pack.wrapping = none
     :unchecked => pack.condition = :unchecked
     :no_strips => pack.strips.clear()
     :unread_strip => pack.strips[0].outcome = :pending
-    :no_pressure => load.readings.lowest_kpa = none
     :wet => pack.condition = :wet
     :failed_strip => pack.strips[1].outcome = :failed
+  }
+
+  pack
+}
+
+fn Batch.record(self, started: Moment, finished: Moment) -> Load {
+  var load = Load {
+    machine: MachineId(@machine.name),
+    cycle: "B134",
+    started,
+    finished,
+    readings: good_readings,
+  }
+
+  match @flaw else return load {
+    :no_pressure => load.readings.lowest_kpa = none
     :short_hold => load.readings.hold_seconds = 200
     :wrong_cycle => load.cycle = "N134"
   }
+
+  load
 }
 
-fn print_report(lines: Logbook, seed: u64) -> Text {
+fn Check.record(self, at: Moment) -> MachineTest {
+  MachineTest {
+    machine: MachineId(@machine.name),
+    kind: TestKind(@kind.name),
+    at,
+    outcome: @outcome,
+  }
+}
+
+fn write_records(steps: [Step], seed: u64) -> Text {
   var clinic = Records { tables: clinic_tables() }
   for machine in Sterilizer.all {
     clinic.tables.machines[MachineId(machine.name)] = Machine {
@@ -130,56 +308,58 @@ fn print_report(lines: Logbook, seed: u64) -> Text {
     }
   }
 
-  var at = january("01 08:55")
-  for line in lines {
-    at += 1m
-    match line {
-      :next_day => at += 24h
-      :all_tests_pass(machine) => for kind in Kind.all {
-        clinic.machine_tests.push(test_record(machine, kind, at, :passed))
-      }
-      :one_test(machine, kind, outcome) =>
-        clinic.machine_tests.push(test_record(machine, kind, at, outcome))
-      :good_load(machine) | :flawed_load(machine, _) => {
-        number = "{clinic.packs.size}"
-        var pack = Pack { ..good_pack(), load: LoadId(number) }
-        var load = Load {
-          ..load_at("01 09:00"),
-          machine: MachineId(machine.name),
-          started: at,
-          finished: at + 30s,
-        }
-
-        if line is :flawed_load(_, flaw) { flaw.apply(edit pack, edit load) }
-        clinic.loads[LoadId(number)] = load
-        clinic.packs[PackId(number)] = pack
+  for index, step in steps {
+    for check in step.checks { clinic.machine_tests.push(check.record(step.at)) }
+    for batch in step.batches {
+      load = LoadId("L{clinic.loads.size}")
+      clinic.loads[load] = batch.record(step.at, time_of(index + batch.lasts, steps))
+      for item in batch.items {
+        id = PackId("{clinic.packs.size}")
+        clinic.packs[id] = item.record(load)
       }
     }
   }
 
   var rng = random.new(seed)
   rng.shuffle(edit clinic.machine_tests)
-  report.render(release.assess(clinic, at + 1m))
+  json.encode(clinic)
 }
 
-fn test_record(machine: Sterilizer, kind: Kind, at: Moment, outcome: Outcome) -> MachineTest {
-  MachineTest { machine: MachineId(machine.name), kind: TestKind(kind.name), at, outcome }
+fn print_report(steps: [Step], seed: u64) -> Text {
+  clinic = records.from_json(write_records(steps, seed))
+  report.render(release.assess(clinic, steps[steps.size - 1].at))
 }
 
-fn packs_under(heading: Str, printed: Str) -> List<Int> {
+fn entries_under(heading: Str, printed: Str) -> List<Entry> {
   section = printed.split_text("\n\n").first_where(text => text.starts_with(heading))
     else panic("no such heading")
-  section.lines().filter_map(line => line.trim().to_int())
+  lines = section.lines()
+  var entries = List<Entry>()
+  for line in lines[1..] {
+    if line.strip_prefix("    - ") is some(detail) {
+      entries[entries.size - 1].details.push(detail)
+    } else {
+      entries.push(Entry { title: line.trim_prefix("  "), details: [] })
+    }
+  }
+
+  expect lines[0] == "{heading} ({entries.size})"
+  for edit entry in entries { entry.details.sort() }
+  entries
 }
 
-test "the report lists each pack once, under the status that the logbook gives it" (
+fn entries_with(status: Status, verdicts: [Verdict]) -> List<Entry> {
+  verdicts.filter(verdict => verdict.status == status).map(verdict => verdict.entry)
+}
+
+test "the report lists each pack once, with the status and reasons that the logbook gives it" (
   lines: Logbook,
   seed: u64,
 ) {
-  statuses = read_logbook(lines)
-  printed = print_report(lines, seed)
-  numbers = List.filled_by(statuses.size, number => Int(number))
-  expect packs_under("Released", printed) == numbers.filter(pack => statuses[pack] == :released)
-  expect packs_under("Waiting", printed) == numbers.filter(pack => statuses[pack] == :waiting)
-  expect packs_under("Due", printed) == numbers.filter(pack => statuses[pack] == :reprocess)
+  steps = steps_of(lines)
+  verdicts = read_logbook(steps).verdicts(steps)
+  printed = print_report(steps, seed)
+  expect entries_under("Released", printed) == entries_with(:released, verdicts)
+  expect entries_under("Waiting", printed) == entries_with(:waiting, verdicts)
+  expect entries_under("Due for reprocessing", printed) == entries_with(:reprocess, verdicts)
 }
