@@ -4,11 +4,11 @@ import json
 import random
 import time
 import ./findings { Status }
-import ./records { Load, LoadId, MachineTest, Outcome, Pack, PackId, Records }
+import ./records { Kit, KitId, Load, LoadId, MachineTest, Outcome, Pack, PackId, Records }
 import ./release
 import ./report
 import ./samples { clinic_tables, good_pack, good_readings, january }
-import ./tables { Machine, MachineId, TestKind }
+import ./tables { InstrumentName, Machine, MachineId, TestKind }
 
 type Sterilizer = a | b
 
@@ -30,8 +30,15 @@ type PackFlaw =
 // The first two matter only to a handpiece.
 type LoadFlaw = no_pressure | short_hold | wrong_cycle
 
+type Treatment = exam | filling
+type Tool = mirror | handpiece
+
+// How many of each tool each treatment's kit needs.
+type Need = Int where 0 <= it <= 5
+type Needs = [[Need; 2]; 2]
+
 // A pack of two mirrors, and perhaps a handpiece.
-data Item { with_handpiece: Bool, flaw: PackFlaw? }
+data Item { with_handpiece: Bool, flaw: PackFlaw?, kit: Treatment? }
 type Items = List<Item> where it.size <= 3
 
 // A load ends so many steps after the one that it starts in, so tests may run during it.
@@ -95,6 +102,7 @@ fn Check.title(self, at: Moment) -> Text {
 // each pass.
 data Standing {
   days_left: Int = 0,
+  last_pass: Moment? = none,
   failures: List<Text> = [],
   unread: List<Text> = [],
   loads: List<Int> = [],
@@ -111,7 +119,14 @@ data Shelved {
   untested: List<Kind> = [],
 }
 
-data Reader { standings: Map<(Sterilizer, Kind), Standing> = Map(), shelf: List<Shelved> = [] }
+// How far a failed test casts doubt, as far as the reader has got.
+data Doubt { failure: Check, at: Moment, since: Moment?, until: Moment? = none }
+
+data Reader {
+  standings: Map<(Sterilizer, Kind), Standing> = Map(),
+  shelf: List<Shelved> = [],
+  doubts: List<Doubt> = [],
+}
 
 // Ties go against release, so loads start before the step's tests and end after them, and a
 // failure counts both before and after a pass.
@@ -125,8 +140,13 @@ fn Reader.read_step(edit self, index: Int, step: Step) {
     @start(Shelved { batch, started: step.at, last_step: index + batch.lasts })
   }
 
-  for check in step.checks.filter(check => check.outcome == :failed) { @recall(check, step.at) }
-  for check in step.checks.filter(check => check.outcome == :passed) { @pass(check, index) }
+  doubts =
+    step.checks.filter(check => check.outcome == :failed).map(check => @recall(check, step.at))
+  for check in step.checks.filter(check => check.outcome == :passed) {
+    @pass(check, index, step.at)
+  }
+
+  @doubts += doubts
   for check in step.checks {
     title = check.title(step.at)
     if check.outcome == :failed { @standing(check.machine, check.kind).failures.push(title) }
@@ -160,15 +180,24 @@ fn Reader.start(edit self, take load: Shelved) {
   @shelf.push(load)
 }
 
-fn Reader.recall(edit self, failure: Check, at: Moment) {
-  loads = copy @standing(failure.machine, failure.kind).loads
-  for load in loads { @shelf[load].failures.push(failure.title(at)) }
+fn Reader.recall(edit self, failure: Check, at: Moment) -> Doubt {
+  standing = copy @standing(failure.machine, failure.kind)
+  for load in standing.loads { @shelf[load].failures.push(failure.title(at)) }
+  Doubt { failure, at, since: standing.last_pass }
 }
 
-fn Reader.pass(edit self, check: Check, index: Int) {
+fn Reader.pass(edit self, check: Check, index: Int, at: Moment) {
   loads = @running(check.machine, index)
   for load in loads { @shelf[load].untested.retain(kind => kind != check.kind) }
-  @standings[(check.machine, check.kind)] = Standing { days_left: check.kind.days, loads }
+  @standings[(check.machine, check.kind)] = Standing {
+    days_left: check.kind.days,
+    last_pass: at,
+    loads,
+  }
+
+  for edit doubt in @doubts {
+    if doubt.failure == (Check { ..check, outcome: :failed }) { doubt.until = doubt.until else at }
+  }
 }
 
 fn Item.has_handpiece(self) -> Bool { @with_handpiece and @flaw != :no_contents }
@@ -254,10 +283,40 @@ fn Reader.verdicts(self, steps: [Step]) -> List<Verdict> {
   verdicts
 }
 
+fn Item.count(self, tool: Tool) -> Int {
+  match tool {
+    :mirror => if @flaw == :no_contents { 0 } else { 2 }
+    :handpiece => if @has_handpiece() { 1 } else { 0 }
+  }
+}
+
+fn incomplete_kit(kit: Treatment, needs: Needs, verdicts: [Verdict]) -> Entry? {
+  own = verdicts.filter(verdict => verdict.item.kit == kit)
+  released = own.filter(verdict => verdict.status == :released)
+  var details = List<Text>()
+  for tool in Tool.all {
+    short = needs[Int(kit)][Int(tool)] - released.sum(verdict => verdict.item.count(tool))
+    if short > 0 { details.push("lacks {short} × {tool.name}") }
+  }
+
+  if details.is_empty() { return none }
+  for verdict in own {
+    if verdict.status != :released { details.push("pack {verdict.entry.title} isn't released") }
+  }
+
+  Entry { title: kit.name, details: details.sorted() }
+}
+
+fn Doubt.entry(self) -> Entry {
+  since = if @since is some(at) { "the pass at {clock(at)}" } else { "the records began" }
+  until = if @until is some(at) { "the pass at {clock(at)}" } else { "that test passes again" }
+  Entry { title: @failure.title(@at), details: ["holds every load since {since}, until {until}"] }
+}
+
 // The same logbook, as records
 
 fn Item.record(self, load: LoadId) -> Pack {
-  var pack = Pack { ..good_pack(), load }
+  var pack = Pack { ..good_pack(), load, kit: @kit.map(kit => KitId(kit.name)) }
   if not @with_handpiece { pack.contents = Map.of_pairs([("mirror", 2)]) }
   match @flaw else return pack {
     :no_contents => pack.contents.clear()
@@ -300,12 +359,22 @@ fn Check.record(self, at: Moment) -> MachineTest {
   }
 }
 
-fn write_records(steps: [Step], seed: u64) -> Text {
+fn write_records(steps: [Step], needs: Needs, seed: u64) -> Text {
   var clinic = Records { tables: clinic_tables() }
   for machine in Sterilizer.all {
     clinic.tables.machines[MachineId(machine.name)] = Machine {
       tests: Map.of_pairs([("helix", 1), ("spore", 3)]),
     }
+  }
+
+  for treatment in Treatment.all {
+    var kit = Kit { needs: Map() }
+    for tool in Tool.all {
+      count = needs[Int(treatment)][Int(tool)]
+      if count > 0 { kit.needs[InstrumentName(tool.name)] = count }
+    }
+
+    clinic.kits[KitId(treatment.name)] = kit
   }
 
   for index, step in steps {
@@ -325,8 +394,8 @@ fn write_records(steps: [Step], seed: u64) -> Text {
   json.encode(clinic)
 }
 
-fn print_report(steps: [Step], seed: u64) -> Text {
-  clinic = records.from_json(write_records(steps, seed))
+fn print_report(steps: [Step], needs: Needs, seed: u64) -> Text {
+  clinic = records.from_json(write_records(steps, needs, seed))
   report.render(release.assess(clinic, steps[steps.size - 1].at))
 }
 
@@ -354,12 +423,35 @@ fn entries_with(status: Status, verdicts: [Verdict]) -> List<Entry> {
 
 test "the report lists each pack once, with the status and reasons that the logbook gives it" (
   lines: Logbook,
+  needs: Needs,
   seed: u64,
 ) {
   steps = steps_of(lines)
   verdicts = read_logbook(steps).verdicts(steps)
-  printed = print_report(steps, seed)
+  printed = print_report(steps, needs, seed)
   expect entries_under("Released", printed) == entries_with(:released, verdicts)
   expect entries_under("Waiting", printed) == entries_with(:waiting, verdicts)
   expect entries_under("Due for reprocessing", printed) == entries_with(:reprocess, verdicts)
+}
+
+test "the report lists the kits that the logbook leaves incomplete" (
+  lines: Logbook,
+  needs: Needs,
+  seed: u64,
+) {
+  steps = steps_of(lines)
+  verdicts = read_logbook(steps).verdicts(steps)
+  expect entries_under("Incomplete kits", print_report(steps, needs, seed))
+    == Treatment.all.filter_map(kit => incomplete_kit(kit, needs, verdicts))
+}
+
+test "the report lists each failed test, with the passes on either side of it" (
+  lines: Logbook,
+  needs: Needs,
+  seed: u64,
+) {
+  steps = steps_of(lines)
+  listed = entries_under("Failed machine tests", print_report(steps, needs, seed))
+  expected = read_logbook(steps).doubts.map(doubt => doubt.entry())
+  expect listed.sorted_by(entry => entry.title[..]) == expected.sorted_by(entry => entry.title[..])
 }
