@@ -9,7 +9,7 @@ import ./samples { good_records, january, morning }
 // The fields of the staff's records, with paths such as packs.P1.strips.0.outcome. It leaves out
 // the tables, which aren't evidence, and the instruments in `contents`: a pack that lists fewer is
 // a different pack.
-pub fn evidence_fields(source: Str) -> List<Text> {
+fn evidence_fields(source: Str) -> List<Text> {
   paths_in(json.parse(source).tree(), "")
     .filter(path => not path.starts_with("tables.") and not path.contains(".contents."))
 }
@@ -29,7 +29,7 @@ fn paths_in(tree: Tree, prefix: Str) -> List<Text> {
 }
 
 // Takes the field out of the JSON, or writes null in its place.
-pub fn leave_out(path: Str, source: Str, as_null: Bool = false) -> Text {
+fn leave_out(path: Str, source: Str, as_null: Bool = false) -> Text {
   var tree = json.parse(source).tree()
   blank(edit tree, path, as_null)
   tree.json()
@@ -50,7 +50,7 @@ fn blank(edit tree: Tree, path: Str, as_null: Bool) {
 }
 
 // Records that are refused release nothing.
-pub fn released_by(source: Str, now: Moment) -> List<PackId> {
+fn released_by(source: Str, now: Moment) -> List<PackId> {
   assessment = release.assess(records.from_json(source), now) catch _ { return [] }
   assessment.packs.filter((_, found) => found.status() == :released).keys()
 }
