@@ -19,6 +19,8 @@
 5. A pack with a failed strip, or with damaged or expired wrapping, is never released.
 6. A pack whose evidence is all there, and all good, is released.
 7. A kit is reported as incomplete unless released packs supply everything that it needs.
+8. A pack is due for reprocessing if something is known against it, and never just because evidence
+   is missing.
 
 ## Other rules
 - With no earlier pass, a hold reaches back to the machine's first load.
@@ -28,6 +30,7 @@
 - A failed or unread machine test or strip counts even if the tables don't ask for its kind.
 - The most demanding instrument is found for each reading, since one may need the longest time while
   another stands the least heat. A reading exactly at its limit meets it.
+- A limit on pressure or drying that the tables leave out isn't checked, and needs no reading.
 - One kind of strip never stands in for another.
 - Shelf life counts from the day that the load started.
 - A pack with both a fault and missing evidence is due for reprocessing.

@@ -78,16 +78,40 @@ These hold for every answer from `release.assess`:
   in a cycle that met every limit of every instrument in the pack. Its strips are all there and
   passed. Its wrapping is intact, suited the cycle and hasn't expired. Its machine had a current
   pass of each kind, and no failed or unread test stands against the load.
+- A pack is due for reprocessing if, and only if, something on record counts against it
+  (`is_spoiled`). Its load is held, a strip failed, its wrapping is damaged or expired, its cycle
+  isn't listed for the wrapping or for one of its instruments, or a reading missed a limit. Every
+  other pack that isn't released is waiting.
 - A failed machine test makes a pack from that machine due for reprocessing, unless a pass of the
   same kind came between the failure and the pack's load.
+- Each failed test is listed once, with the last pass before it and the first pass after it, of the
+  same kind on the same machine. Nothing else is listed as a hold, and every pack from a load that
+  a listed hold covers is due for reprocessing.
 - No pack becomes released by losing the record of a machine's pass, by having more kinds of
-  instrument packed with its own, or by sitting on the shelf.
+  instrument packed with its own, or by sitting on the shelf once its load has finished.
+- A pack that's due for reprocessing stays so as time passes, and if its machine is tested again
+  after its load started and after the tests on record.
 - A kit is listed as incomplete if, and only if, its released packs don't supply all that it needs.
+  It's listed with exactly how many of each instrument it lacks, and which of its packs aren't
+  released.
+
+`assess` refuses the records if, and only if, a machine test is on an unknown machine or in the
+future, or a pack names an unlisted kit.
 
 ## What's only tested
 
-Reading the JSON, the command and its printed report, the reasons and shortages that it gives, and
-whether a pack that's neither released nor held is waiting or due for reprocessing. Besides examples,
-generated logbooks compare the printed statuses with a separate model's. The form of the records,
-such as a load finishing no earlier than it starts, is checked as they're read. Nothing can check
-that the tables are clinically right, or that the records are true.
+The proofs begin at a `Records` and end at an `Assessment`, and they don't cover a pack's reasons.
+
+- **Reading the JSON, and its defaults.** Each field of a released pack's evidence is left out in
+  turn, and the pack has to wait or the records be refused. No field of the example's evidence, left
+  out or null, releases another pack.
+- **The reasons and the printed report.** Each reason's wording has a test. Generated logbooks go in
+  as JSON, and the printed statuses, reasons, kits and failed tests are compared with a separate
+  model's. They have up to three packs to a load, events at the same time and tests during a load,
+  but one set of tables and a fixed list of flaws.
+- **The command,** with each of its exit codes, and the built program on a year's records.
+
+The form of the records, such as a load finishing no earlier than it starts, is checked as they're
+read. Nothing can check that the tables are clinically right, or that the records are true. So it
+can't be noticed if a failed test, a strip beyond those needed or an instrument in a pack was never
+entered at all.
