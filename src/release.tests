@@ -33,6 +33,15 @@ test "a later failure recalls a released pack, and a pass after that doesn't bri
   expect findings_for(clinic).status() == :reprocess
 }
 
+test "a pack waits for the result of the next test of its machine, which may recall it" {
+  var clinic = good_records()
+  unread = helix("06 08:00", :pending)
+  clinic.machine_tests.push(unread)
+  expect findings_for(clinic) == Findings { gaps: [:test_pending(unread)] }
+  clinic.machine_tests[1].outcome = :passed
+  expect findings_for(clinic).status() == :released
+}
+
 test "a failure with a mistyped machine or date is refused, since it would hold the wrong loads" {
   var clinic = good_records()
   clinic.machine_tests.push(MachineTest { ..helix("06 08:00", :failed), machine: "Ａ" })
