@@ -17,6 +17,24 @@ pub proof fn worse_tests_release_nothing(
   claim not is_fit_for_use(pack, Records { ..clinic, machine_tests: worse }, now)
 }
 
+// Leaving the results of some machine tests unread releases no pack that reading them wouldn't,
+// whatever they'd have shown.
+pub proof fn unread_results_release_nothing(
+  pack: Pack,
+  clinic: Records,
+  partly_read: List<MachineTest>,
+  now: Moment,
+) {
+  require partly_read.size == clinic.machine_tests.size
+  require every index, run in clinic.machine_tests {
+    partly_read[index] == run or partly_read[index] == MachineTest { ..run, outcome: :pending }
+  }
+
+  require not is_fit_for_use(pack, clinic, now)
+
+  claim not is_fit_for_use(pack, Records { ..clinic, machine_tests: partly_read }, now)
+}
+
 // An instrument that wouldn't be released alone isn't released by packing it with others.
 pub proof fn other_instruments_excuse_nothing(
   alone: Pack,
