@@ -5,16 +5,18 @@
   shows that the machine works again, not that it worked then, so there's nothing to wait for.
 - **Does a hold reach past the failed test?** Here it does, up to the next pass of the same kind.
 - **Should a test with no result yet, such as a spore test in the incubator, stop earlier loads?**
-  Here it stops only the loads from that test on. Otherwise the whole shelf would wait every week.
+  Here it does: every load that its failure would hold is waiting, since missing evidence never
+  releases a pack. The cost is that up to a week's packs from that machine wait while a weekly spore
+  test incubates. The alternative is to let them be used, and recall them if it fails.
 - **May a machine test's outcome be left out?** Here it may not, and the records are refused. Read
-  as `pending`, a failure that someone forgot to write would release the loads before it.
+  as `pending`, a failure that someone forgot to write would leave its loads waiting for good.
 - **Does one bad pack condemn its load?** Here a failed strip, a damaged wrapping or an instrument
   that the cycle didn't suit counts against that pack alone.
 
 ## Rules that must always hold
 1. A failed machine test holds every load since that machine's last passing test of the same kind.
 2. A pack is judged by its most demanding instrument.
-3. Missing evidence never releases a pack.
+3. Missing evidence never releases a pack, and that includes the result of a machine test.
 4. Every pack has exactly one status.
 5. A pack with a failed strip, or with damaged or expired wrapping, is never released.
 6. A pack whose evidence is all there, and all good, is released.
@@ -25,7 +27,8 @@
 ## Other rules
 - With no earlier pass, a hold reaches back to the machine's first load.
 - Ties go against release. A pass at the same time as a failure doesn't limit its hold, and a load
-  that was running at the time of the pass at either end of a hold is held.
+  that was running at the time of the pass at either end of a hold is held. An unread test reaches
+  just as far.
 - A pass covers the load that it ran in and later ones, and never an earlier one.
 - A failed or unread machine test or strip counts even if the tables don't ask for its kind.
 - The most demanding instrument is found for each reading, since one may need the longest time while

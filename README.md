@@ -44,8 +44,8 @@ Replace them with those for your own machines and instruments. A field marked ? 
 
 An outcome is `passed`, `failed` or `pending`. A condition is `intact`, `torn`, `wet`, `opened` or
 `unchecked`. The last of each is the default, but a machine test has to give its outcome, even if
-that's `pending`. Days are calendar days in Tokyo, counting the first, so a test that lasts 1 day
-lasts until midnight.
+that's `pending`. While it is, the loads that its failure would hold are waiting. Days are calendar
+days in Tokyo, counting the first, so a test that lasts 1 day lasts until midnight.
 
 When a pending result is read, or a pack is reprocessed, replace its entry. Keep old machine tests,
 since a hold is worked out from them, but drop packs that have left the shelf. The time taken grows
@@ -84,6 +84,8 @@ These hold for every answer from `release.assess`:
   other pack that isn't released is waiting.
 - A failed machine test makes a pack from that machine due for reprocessing, unless a pass of the
   same kind came between the failure and the pack's load.
+- A machine test with no result yet keeps the same packs from being released. So leaving results
+  unread releases no pack that reading them wouldn't, whatever they'd have shown.
 - Each failed test is listed once, with the last pass before it and the first pass after it, of the
   same kind on the same machine. Nothing else is listed as a hold, and every pack from a load that
   a listed hold covers is due for reprocessing.

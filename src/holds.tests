@@ -1,7 +1,7 @@
 import ./samples { helix, january, load_at }
 
 fn holds_load_at(start: Str, tests: [MachineTest]) -> Bool {
-  find_holds(tests).any(hold => hold.covers(load_at(start)))
+  find_doubts(tests).failed.any(hold => hold.covers(load_at(start)))
 }
 
 test "a hold runs from the last pass to the next one, whatever the order of the records" {
@@ -13,8 +13,8 @@ test "a hold runs from the last pass to the next one, whatever the order of the 
     helix("04 08:00", :passed),
     helix("07 08:00", :passed),
   ]
-  expect find_holds(tests)
-    == [Hold { failure, last_pass: january("05 08:00"), next_pass: january("07 08:00") }]
+  expect find_doubts(tests).failed
+    == [Hold { cause: failure, last_pass: january("05 08:00"), next_pass: january("07 08:00") }]
   expect holds_load_at(each("05 09:00", "06 09:00"), tests)
   expect not holds_load_at(each("04 09:00", "07 09:00"), tests)
 }

@@ -129,7 +129,7 @@ data Reader {
 }
 
 // Ties go against release, so loads start before the step's tests and end after them, and a
-// failure counts both before and after a pass.
+// failed or unread test counts both before and after a pass.
 fn Reader.read_step(edit self, index: Int, step: Step) {
   if step.is_new_day {
     for _, edit standing in @standings { standing.days_left -= 1 }
@@ -142,6 +142,7 @@ fn Reader.read_step(edit self, index: Int, step: Step) {
 
   doubts =
     step.checks.filter(check => check.outcome == :failed).map(check => @recall(check, step.at))
+  for check in step.checks.filter(check => check.outcome == :pending) { @stop(check, step.at) }
   for check in step.checks.filter(check => check.outcome == :passed) {
     @pass(check, index, step.at)
   }
@@ -150,10 +151,7 @@ fn Reader.read_step(edit self, index: Int, step: Step) {
   for check in step.checks {
     title = check.title(step.at)
     if check.outcome == :failed { @standing(check.machine, check.kind).failures.push(title) }
-    if check.outcome == :pending {
-      @standing(check.machine, check.kind).unread.push(title)
-      for load in @running(check.machine, index) { @shelf[load].unread.push(title) }
-    }
+    if check.outcome == :pending { @standing(check.machine, check.kind).unread.push(title) }
   }
 }
 
@@ -184,6 +182,11 @@ fn Reader.recall(edit self, failure: Check, at: Moment) -> Doubt {
   standing = copy @standing(failure.machine, failure.kind)
   for load in standing.loads { @shelf[load].failures.push(failure.title(at)) }
   Doubt { failure, at, since: standing.last_pass }
+}
+
+fn Reader.stop(edit self, unread: Check, at: Moment) {
+  standing = copy @standing(unread.machine, unread.kind)
+  for load in standing.loads { @shelf[load].unread.push(unread.title(at)) }
 }
 
 fn Reader.pass(edit self, check: Check, index: Int, at: Moment) {

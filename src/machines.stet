@@ -1,6 +1,6 @@
 // Checks that a load's machine was known to be working when it ran.
 import ./findings { Fault, Findings, Gap }
-import ./holds { Hold }
+import ./holds { Doubts }
 import ./records { Load, MachineTest }
 import ./tables { Days, Machine, MachineId, TestKind }
 import ./tokyo
@@ -22,35 +22,20 @@ pub spec fn is_tested(load: Load, machines: Map<MachineId, Machine>, tests: [Mac
     and every kind, days in machine.tests { is_vouched_for(load, kind, days, tests) }
 }
 
-// The test ran before the load or in it, has no result, and no pass of its kind came in between.
-pub spec fn waits_for(load: Load, unread: MachineTest, tests: [MachineTest]) -> Bool {
-  unread.machine == load.machine
-    and unread.outcome == :pending
-    and unread.at <= load.finished
-    and every pass in tests {
-      if pass.machine == load.machine and pass.kind == unread.kind and pass.outcome == :passed {
-        pass.at <= unread.at or pass.at >= load.started
-      }
-    }
-}
-
-pub spec fn has_all_results(load: Load, tests: [MachineTest]) -> Bool {
-  not any unread in tests { waits_for(load, unread, tests) }
-}
-
 pub fn check_machine(
   load: Load,
   machines: Map<MachineId, Machine>,
   tests: [MachineTest],
-  all_holds: [Hold],
+  doubts: Doubts,
 ) -> Findings {
-  claim result.has_fault() == all_holds.any(hold => hold.covers(load))
+  claim result.has_fault() == doubts.failed.any(hold => hold.covers(load))
   claim result.gaps.is_empty()
-    == (is_tested(load, machines, tests) and has_all_results(load, tests))
+    == (is_tested(load, machines, tests) and not doubts.unread.any(hold => hold.covers(load)))
 
+  unread = doubts.unread.filter(hold => hold.covers(load)).map(hold => Gap.test_pending(hold.cause))
   Findings {
-    faults: all_holds.filter(hold => hold.covers(load)).map(hold => Fault.held(hold)),
-    gaps: missing_tests(load, machines, tests) + unread_tests(load, tests),
+    faults: doubts.failed.filter(hold => hold.covers(load)).map(hold => Fault.held(hold)),
+    gaps: missing_tests(load, machines, tests) + unread,
   }
 }
 
@@ -74,41 +59,4 @@ fn has_current_pass(load: Load, kind: TestKind, days: Days, tests: [MachineTest]
       and tokyo.days_between(run.at, load.started) < days
       and run.is_pass_of(load.machine, kind)
   )
-}
-
-fn unread_tests(load: Load, tests: [MachineTest]) -> List<Gap> {
-  claim result.is_empty() == has_all_results(load, tests)
-
-  last_passes = last_passes_before(load, tests)
-  var gaps = List<Gap>()
-  for run in tests {
-    if run.outcome != :pending or run.machine != load.machine or run.at > load.finished { continue }
-    if last_passes.get(run.kind) is some(pass) and pass > run.at { continue }
-    gaps.push(:test_pending(run))
-  }
-
-  gaps
-}
-
-fn last_passes_before(load: Load, tests: [MachineTest]) -> Map<TestKind, Moment> {
-  claim every run in tests {
-    if run.outcome == :passed and run.machine == load.machine and run.at < load.started {
-      result.get(run.kind) is some(last) and run.at <= last
-    }
-  }
-
-  claim every kind, last in result {
-    last < load.started
-      and any run in tests { run.is_pass_of(load.machine, kind) and run.at == last }
-  }
-
-  var last_passes = Map<TestKind, Moment>()
-  for run in tests {
-    if run.outcome == :passed and run.machine == load.machine and run.at < load.started {
-      edit last = last_passes.get_or_insert(run.kind, run.at)
-      last = max(last, run.at)
-    }
-  }
-
-  last_passes
 }

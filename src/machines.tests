@@ -4,7 +4,7 @@ import ./samples { helix, load_at }
 fn check_at(start: Str, days: Days, tests: [MachineTest]) -> Findings {
   machines =
     Map<MachineId, Machine>.of_pairs([("A", Machine { tests: Map.of_pairs([("helix", days)]) })])
-  check_machine(load_at(start), machines, tests, holds.find_holds(tests))
+  check_machine(load_at(start), machines, tests, holds.find_doubts(tests))
 }
 
 test "a daily test lasts until midnight in Tokyo" {
@@ -24,11 +24,17 @@ test "a test in the load counts, but one after it doesn't" {
   expect check_at("05 09:00", 1, [helix("05 09:46", :passed)]).status() == :waiting
 }
 
-test "an unread test stops the loads from then until the next pass" {
+test "an unread test stops the loads from the last pass until the next one" {
   unread = helix("05 08:00", :pending)
-  tests = [helix("04 08:00", :passed), unread, helix("06 08:00", :passed)]
-  expect check_at("05 09:00", 7, tests) == Findings { gaps: [:test_pending(unread)] }
-  expect check_at(each("04 09:00", "06 09:00"), 7, tests).status() == :released
+  tests = [
+    helix("03 08:00", :passed),
+    helix("04 08:00", :passed),
+    unread,
+    helix("06 08:00", :passed),
+  ]
+  expect check_at(each("04 09:00", "05 09:00"), 7, tests)
+    == Findings { gaps: [:test_pending(unread)] }
+  expect check_at(each("03 09:00", "06 09:00"), 7, tests).status() == :released
 }
 
 test "a held load is due for reprocessing, even if a test is missing too" {
@@ -38,7 +44,8 @@ test "a held load is due for reprocessing, even if a test is missing too" {
 }
 
 test "a machine that isn't in the tables vouches for nothing" {
-  expect check_machine(load_at("05 09:00"), Map(), [helix("05 08:00", :passed)], [])
+  tests = [helix("05 08:00", :passed)]
+  expect check_machine(load_at("05 09:00"), Map(), tests, holds.find_doubts(tests))
     == Findings { gaps: [:unknown_machine("A")] }
 }
 

@@ -67,7 +67,7 @@ pub data Readings {
     "has lowest_celsius above highest_celsius"
 
 // `at` is when the test ran in the machine, and not when its result was read. `outcome` has no
-// default, since even `pending` would let go of the earlier loads that a failure holds.
+// default, since a failure that was read as `pending` wouldn't have its loads reprocessed.
 pub data MachineTest { machine: MachineId, kind: TestKind, at: Moment, outcome: Outcome }
 
 pub fn MachineTest.is_pass_of(self, machine: MachineId, kind: TestKind) -> Bool {

@@ -1,7 +1,7 @@
 // The library's entry point. `assess` follows each pack's chain of evidence, and gives it a status.
 import ./cycles
 import ./findings { Findings }
-import ./holds { Hold }
+import ./holds { Doubts, Hold }
 import ./kits { Shortfall }
 import ./machines
 import ./records { KitId, Load, MachineTest, Pack, PackId, Records }
@@ -40,7 +40,7 @@ pub spec fn is_good_load(load: Load, pack: Pack, clinic: Records, now: Moment) -
     and (every instrument, _ in pack.contents { cycles.is_suited(instrument, load, clinic.tables) })
     and wrappings.is_well_wrapped(pack, load, clinic.tables, now)
     and machines.is_tested(load, clinic.tables.machines, clinic.machine_tests)
-    and machines.has_all_results(load, clinic.machine_tests)
+    and not holds.awaits_result(load, clinic.machine_tests)
     and not holds.is_held(load, clinic.machine_tests)
 }
 
@@ -131,11 +131,11 @@ pub fn assess(clinic: Records, now: Moment) -> Assessment fails BadRecord {
   }
 
   refuse_bad_records(clinic, now)
-  all_holds = holds.find_holds(clinic.machine_tests)
+  doubts = holds.find_doubts(clinic.machine_tests)
   var packs = Map<PackId, Findings>()
-  for id, pack in clinic.packs { packs[id] = check_pack(pack, clinic, all_holds, now) }
+  for id, pack in clinic.packs { packs[id] = check_pack(pack, clinic, doubts, now) }
   incomplete_kits = kits.find_incomplete(clinic, packs)
-  Assessment { at: now, holds: all_holds, packs, incomplete_kits }
+  Assessment { at: now, holds: doubts.failed, packs, incomplete_kits }
 }
 
 fn refuse_bad_records(clinic: Records, now: Moment) fails BadRecord {
@@ -151,14 +151,8 @@ fn refuse_bad_records(clinic: Records, now: Moment) fails BadRecord {
   }
 }
 
-spec fn are_holds_of(all_holds: [Hold], tests: [MachineTest]) -> Bool {
-  every load: Load {
-    all_holds.any(hold => hold.covers(load)) == holds.is_held(load, tests)
-  }
-}
-
-fn check_pack(pack: Pack, clinic: Records, all_holds: [Hold], now: Moment) -> Findings {
-  proved require are_holds_of(all_holds, clinic.machine_tests)
+fn check_pack(pack: Pack, clinic: Records, doubts: Doubts, now: Moment) -> Findings {
+  proved require holds.are_doubts_of(doubts, clinic.machine_tests)
   claim result.is_clear() == is_fit_for_use(pack, clinic, now)
   claim result.has_fault() == is_spoiled(pack, clinic, now)
   claim if is_in_held_load(pack, clinic) { result.has_fault() }
@@ -170,19 +164,19 @@ fn check_pack(pack: Pack, clinic: Records, all_holds: [Hold], now: Moment) -> Fi
     none => found.gaps.push(:no_load)
     some(id) => match clinic.loads.get(id) {
       none => found.gaps.push(:unknown_load(id))
-      some(load) => found.add(check_load(load, pack, clinic, all_holds, now))
+      some(load) => found.add(check_load(load, pack, clinic, doubts, now))
     }
   }
 
   found
 }
 
-fn check_load(load: Load, pack: Pack, clinic: Records, all_holds: [Hold], now: Moment) -> Findings {
-  proved require are_holds_of(all_holds, clinic.machine_tests)
+fn check_load(load: Load, pack: Pack, clinic: Records, doubts: Doubts, now: Moment) -> Findings {
+  proved require holds.are_doubts_of(doubts, clinic.machine_tests)
   claim result.is_clear() == is_good_load(load, pack, clinic, now)
   claim result.has_fault() == is_bad_load(load, pack, clinic, now)
 
-  var found = machines.check_machine(load, clinic.tables.machines, clinic.machine_tests, all_holds)
+  var found = machines.check_machine(load, clinic.tables.machines, clinic.machine_tests, doubts)
   if load.finished > now { found.gaps.push(:load_unfinished(load.finished)) }
   found.add(cycles.check_cycle(pack.contents.keys(), load, clinic.tables))
   found.add(wrappings.check_wrapping(pack, load, clinic.tables, now))

@@ -63,14 +63,14 @@ fn hold_entry(hold: Hold) -> Entry {
   since = hold.last_pass.map(at => "the pass at {tokyo.format(at)}") else "the records began"
   until = hold.next_pass.map(at => "the pass at {tokyo.format(at)}") else "that test passes again"
   Entry {
-    title: describe_test(hold.failure),
+    title: describe_test(hold.cause),
     details: ["holds every load since {since}, until {until}"],
   }
 }
 
 fn describe_fault(fault: Fault) -> Text {
   match fault {
-    :held(hold) => "held by the failed {describe_test(hold.failure)}"
+    :held(hold) => "held by the failed {describe_test(hold.cause)}"
     :cycle_unsuited(cycle, instrument) => "cycle {cycle} isn't accepted for {instrument}"
     :limit_missed(miss) => describe_miss(miss)
     :strip_failed(kind) => "the {kind} strip failed"

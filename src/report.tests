@@ -6,17 +6,13 @@ test "the example's report" {
 }
 
 test "a hold with no pass before it, that has ended" {
-  hold = Hold {
-    failure: helix("06 08:00", :failed),
-    last_pass: none,
-    next_pass: january("06 08:40"),
-  }
+  hold = Hold { cause: helix("06 08:00", :failed), last_pass: none, next_pass: january("06 08:40") }
 
   expect hold_entry(hold).details
     == ["holds every load since the records began, until the pass at 2027-01-06 08:40"]
 }
 
-fn hold_of(failure: MachineTest) -> Hold { Hold { failure, last_pass: none, next_pass: none } }
+fn hold_of(cause: MachineTest) -> Hold { Hold { cause, last_pass: none, next_pass: none } }
 
 test describe_fault {
   :held(hold_of(helix("06 08:00", :failed))) => "held by the failed helix test of machine A at 2027-01-06 08:00"
