@@ -59,3 +59,16 @@ test "an old pack waits if its wrapping, and so its shelf life, isn't known" {
   expect findings_for(with_pack(Pack { ..good_pack(), wrapping: none }), "31 08:00")
     == Findings { gaps: [:no_wrapping] }
 }
+
+test "a pack that's entered again with a stray space doesn't get a second status" {
+  var clinic = with_pack(Pack { ..good_pack(), condition: :torn })
+  clinic.packs["P1 "] = good_pack()
+  expect findings_for(clinic) fails _
+}
+
+test "a failure can't be filed under a second spelling of its machine" {
+  var clinic = good_records()
+  clinic.tables.machines["Ａ"] = clinic.tables.machines["A"]
+  clinic.machine_tests.push(MachineTest { ..helix("06 08:00", :failed), machine: "Ａ" })
+  expect findings_for(clinic) fails _
+}
