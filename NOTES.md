@@ -40,6 +40,9 @@
 - A kit counts only the packs that name it, and needs only enough of them to be released.
 - Names match exactly, so `A` and full-width `Ａ` differ. They may be in any language, but not blank
   or with control characters.
+- Two machines, loads, packs or kits whose ids differ only in width, spare spaces, invisible
+  characters, the kind of dash or a separately typed accent count as a repeated id. Ids that differ
+  in case, or in letters of different alphabets, don't.
 - An unknown load, instrument, category or wrapping, or a load's unknown machine, leaves a pack
   waiting. A cycle that isn't listed for one of its instruments, or its wrapping, is a fault.
 - The records are refused whole if a machine test is on an unknown machine or dated after the time

@@ -98,7 +98,8 @@ These hold for every answer from `release.assess`:
   released.
 
 `assess` refuses the records if, and only if, a machine test is on an unknown machine or in the
-future, or a pack names an unlisted kit.
+future, a pack names an unlisted kit, or two machines, loads, packs or kits have ids that read the
+same. Which spellings read the same is only tested.
 
 ## What's only tested
 
@@ -107,6 +108,7 @@ The proofs begin at a `Records` and end at an `Assessment`, and they don't cover
 - **Reading the JSON, and its defaults.** Each field of a released pack's evidence is left out in
   turn, and the pack has to wait or the records be refused. No field of the example's evidence, left
   out or null, releases another pack.
+- **Ids that read the same,** such as `P-1` and `Ｐ－１`, on generated pairs of spellings.
 - **The reasons and the printed report.** Each reason's wording has a test. Generated logbooks go in
   as JSON, and the printed statuses, reasons, kits and failed tests are compared with a separate
   model's. They have up to three packs to a load, events at the same time and tests during a load,

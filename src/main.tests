@@ -43,6 +43,8 @@ test "a mistake in the records is located, and nothing is released" with scenari
     ) == refused(1, "spore test of machine a at 2027-01-04 08:30: the machine isn't in the tables")
     expect run_command(at_opening, input: morning.replace(`"kit": "exam"`, `"kit": "exams"`))
       == refused(1, "pack P-101: kit exams isn't listed")
+    expect run_command(at_opening, input: morning.replace("P-104", "P-101 "))
+      == refused(1, `"P-101" is listed again as "P-101 "`)
   })
 }
 

@@ -5,6 +5,7 @@ import ./holds { Doubts, Hold }
 import ./kits { Shortfall }
 import ./machines
 import ./records { KitId, Load, MachineTest, Pack, PackId, Records }
+import ./spellings { Lookalikes }
 import ./strips
 import ./wrappings
 
@@ -16,11 +17,13 @@ pub data Assessment {
   incomplete_kits: Map<KitId, Shortfall>,
 }
 
-// A mistake that could put a hold on the wrong loads, or leave an incomplete kit out of the answer.
+// A mistake that could put a hold on the wrong loads, give one pack two statuses, or leave an
+// incomplete kit out of the answer.
 pub type BadRecord =
   | test_on_unknown_machine(MachineTest)
   | test_in_future(MachineTest)
   | unknown_kit(PackId, KitId)
+  | listed_twice(Lookalikes)
 
 // The whole chain of evidence for one pack.
 pub spec fn is_fit_for_use(pack: Pack, clinic: Records, now: Moment) -> Bool {
@@ -70,7 +73,11 @@ pub spec fn is_in_held_load(pack: Pack, clinic: Records) -> Bool {
 
 pub spec fn has_bad_record(clinic: Records, now: Moment) -> Bool {
   clinic.machine_tests.any(run => run.at > now or not clinic.tables.machines.has(run.machine))
-    or any _, pack in clinic.packs { pack.kit is some(kit) and not clinic.kits.has(kit) }
+    or (any _, pack in clinic.packs { pack.kit is some(kit) and not clinic.kits.has(kit) })
+    or spellings.has_lookalikes(clinic.tables.machines.keys())
+    or spellings.has_lookalikes(clinic.loads.keys())
+    or spellings.has_lookalikes(clinic.packs.keys())
+    or spellings.has_lookalikes(clinic.kits.keys())
 }
 
 pub fn assess(clinic: Records, now: Moment) -> Assessment fails BadRecord {
@@ -149,6 +156,12 @@ fn refuse_bad_records(clinic: Records, now: Moment) fails BadRecord {
   for id, pack in clinic.packs {
     if pack.kit is some(kit) and not clinic.kits.has(kit) { fail :unknown_kit(id, kit) }
   }
+
+  lookalikes = spellings.find_lookalikes(clinic.tables.machines.keys())
+    else spellings.find_lookalikes(clinic.loads.keys())
+    else spellings.find_lookalikes(clinic.packs.keys())
+    else spellings.find_lookalikes(clinic.kits.keys())
+  if lookalikes is some(ids) { fail :listed_twice(ids) }
 }
 
 fn check_pack(pack: Pack, clinic: Records, doubts: Doubts, now: Moment) -> Findings {

@@ -63,12 +63,12 @@ test "an old pack waits if its wrapping, and so its shelf life, isn't known" {
 test "a pack that's entered again with a stray space doesn't get a second status" {
   var clinic = with_pack(Pack { ..good_pack(), condition: :torn })
   clinic.packs["P1 "] = good_pack()
-  expect findings_for(clinic) fails _
+  expect findings_for(clinic) fails :listed_twice(_)
 }
 
 test "a failure can't be filed under a second spelling of its machine" {
   var clinic = good_records()
   clinic.tables.machines["Ａ"] = clinic.tables.machines["A"]
   clinic.machine_tests.push(MachineTest { ..helix("06 08:00", :failed), machine: "Ａ" })
-  expect findings_for(clinic) fails _
+  expect findings_for(clinic) fails :listed_twice(_)
 }

@@ -15,7 +15,6 @@ type Slip =
   | no_break_space
   | zero_width_space
   | variation_selector
-  | lower_case
   | full_width
   | half_width
   | separate_accent
@@ -34,7 +33,6 @@ fn Slip.apply(self, id: Str) -> Text {
     :no_break_space => id.replace(" ", "\u{a0}")
     :zero_width_space => id.replace("ク", "ク\u{200b}")
     :variation_selector => "{id}\u{fe0f}"
-    :lower_case => unicode.lower(id)
     :full_width => id.replace("P", "Ｐ").replace("-", "－").replace("1", "１")
     :half_width => id.replace("パック", "ﾊﾟｯｸ")
     :separate_accent => unicode.nfd(id)
@@ -76,6 +74,9 @@ test "ids that read differently are accepted, however they're typed" (
   one: Slips,
   other: Slips,
 ) {
-  ids = ["パック P-12", "パック P-1 1", "パック P-1①", "パック P11", "バック P-11", "ハック P-11"]
+  ids = [
+    "パック P-12", "パック P-1 1", "パック P-1①", "パック P11", "パック p-11", "バック P-11",
+    "ハック P-11",
+  ]
   expect is_accepted(thing, [typed("パック P-11", one)] + ids.map(id => typed(id, other)))
 }
