@@ -13,6 +13,8 @@ test is_name {
   "滅菌器 1号"   => true
   ""             => false
   "\u{3000}"     => false
+  "\u{200b}"     => false
+  "  - P-101"    => false
   "P-101\nP-102" => false
   "\u{1b}[2J"    => false
 }
