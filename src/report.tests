@@ -69,3 +69,30 @@ test "a pack's entry gives all of its reasons, with the faults first" {
     "no load is recorded",
   ]
 }
+
+// Few random characters are spaces or invisible, so these are drawn as often as all the rest.
+table Unseen       | char: Char {
+  space            | ' '
+  wide_space       | '\u{3000}'
+  zero_width_space | '\u{200b}'
+  soft_hyphen      | '\u{ad}'
+  byte_order_mark  | '\u{feff}'
+  hangul_filler    | '\u{3164}'
+}
+
+type Keystroke = unseen(Unseen) | other(Char)
+
+test "any id that's accepted can be seen, at the start of its own line" (keys: List<Keystroke>) {
+  var typed = ""
+  for key in keys {
+    typed.push_char(match key {
+      :unseen(unseen) => unseen.char
+      :other(char) => char
+    })
+  }
+
+  id = PackId.of(typed) else return
+  lines = section("Waiting", [pack_entry(id, Findings {})]).lines()
+  expect lines.size == 3
+  expect Unseen.all.all(unseen => not lines[2].starts_with("  {unseen.char}"))
+}
