@@ -38,8 +38,8 @@
 - Shelf life counts from the day that the load started.
 - A pack with both a fault and missing evidence is due for reprocessing.
 - A kit counts only the packs that name it, and needs only enough of them to be released.
-- Names match exactly, so `A` and full-width `Ａ` differ. They may be in any language, but not blank
-  or with control characters.
+- Names match exactly, so `A` and full-width `Ａ` differ. They may be in any language, but have to
+  start with a visible character, and have no control characters.
 - Two machines, loads, packs or kits whose ids differ only in width, spare spaces, invisible
   characters, the kind of dash or a separately typed accent count as a repeated id. Ids that differ
   in case, or in letters of different alphabets, don't.

@@ -1,11 +1,15 @@
 import unicode
 
 // The name of a T. It's a different type for each T, so a load's id can't stand in for a pack's.
-pub type Name<T> = distinct Text where is_name(it), "must be one line of text, and not blank"
+pub type Name<T> = distinct Text
+  where is_name(it), "must be one line, and start with a visible character"
 
-// A line break or a terminal escape in a name could forge a line of the report.
+// A line break, an indent or a terminal escape in a name could forge a line of the report.
 fn is_name(text: Str) -> Bool {
-  not unicode.trim(text).is_empty() and not text.chars.any(char => char.is_unsafe_to_print())
+  first = text.chars.first() else return false
+  not first.is_space()
+    and not unicode.is_default_ignorable(first)
+    and not text.chars.any(char => char.is_unsafe_to_print())
 }
 
 test is_name {

@@ -20,7 +20,7 @@ test refusal {
   `"failed"`, `"failed", "outcome": "passed"` => "appears twice"
   `"machine_tests"`, `"machine_test"`         => "line 34: machine_test isn't allowed here. Did you mean machine_tests?"
   `"failed"`, `"NG"`                          => "must be passed, failed or pending"
-  `"P-101"`, `"P-101\nP-104"`                 => "its name must be one line of text, and not blank"
+  `"P-101"`, `"P-101\nP-104"`                 => "its name must be one line, and start with a visible character"
   `"forceps": 2`, `"forceps": 0`              => "must be at least 1"
   "13:15:00+09:00", "13:15:00"                => "must be a date and time, such as 2026-01-02T03:04:05Z"
   "13:15", "12:15"                            => "can't finish before it starts"
