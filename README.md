@@ -53,24 +53,24 @@ with packs × (tests + kits): a year's 33,600 packs took 0.4 s, and five years' 
 
 ## The library
 
-Read a `Records` from JSON, or build one from the types in src/records.stet and src/tables.stet, and
-pass it to `release.assess`. The library uses no files and no clock. In a module in src/:
+In your own project, run `stet add FOLDER clinic/pack_release`, with this project's folder. Read a
+`Records` from JSON, or build one from the types that pack_release.stet lists, and pass it to
+`assess`. The library uses no files and no clock.
 
 ```stet
-import ./records { PackId }
-import ./release
+import clinic/pack_release { PackId }
 
-pub fn ready_packs(source: Str, now: Moment) -> List<PackId> {
-  assessment = release.assess(records.from_json(source), now)
+fn ready_packs(source: Str, now: Moment) -> List<PackId> {
+  assessment = pack_release.assess(pack_release.from_json(source), now)
   assessment.packs.filter((_, found) => found.status() == :released).keys()
 }
 ```
 
-The reasons are the cases in src/findings.stet, and `report.render` puts them into words.
+The reasons are the cases in src/findings.stet, and `render` puts them into words.
 
 ## What's proved
 
-These hold for every answer from `release.assess`:
+These hold for every answer from `assess`:
 
 - Every pack has exactly one status.
 - A pack is released if, and only if, its whole chain of evidence is there and good
@@ -114,6 +114,7 @@ The proofs begin at a `Records` and end at an `Assessment`, and they don't cover
   model's. They have up to three packs to a load, events at the same time and tests during a load,
   but one set of tables and a fixed list of flaws.
 - **The command,** with each of its exit codes, and the built program on a year's records.
+- **Using the library from another project.**
 
 The form of the records, such as a load finishing no earlier than it starts, is checked as they're
 read. Nothing can check that the tables are clinically right, or that the records are true. So it

@@ -5,9 +5,7 @@ import cli
 import io
 import system
 import time
-import ./records
-import ./release
-import ./report
+import /pack_release
 
 // Says which sterilized instrument packs may be used.
 data Options {
@@ -28,14 +26,14 @@ fn main() -> u8 {
     return report_error(2, "{e}")
   }
 
-  clinic = records.from_json(source) catch e { return report_error(1, "{e}") }
+  clinic = pack_release.from_json(source) catch e { return report_error(1, "{e}") }
   now = options.at?.moment() else Clock.now()
-  assessment = release.assess(clinic, now) catch e {
-    return report_error(1, report.describe_bad_record(e))
+  assessment = pack_release.assess(clinic, now) catch e {
+    return report_error(1, pack_release.describe_bad_record(e))
   }
 
   // Any other way of printing would be killed by a closed pipe, and never reach this exit code.
-  io.write_stdout(report.render(assessment)) catch e {
+  io.write_stdout(pack_release.render(assessment)) catch e {
     return report_error(3, "the report is incomplete: {e}")
   }
 
