@@ -12,6 +12,12 @@
   as `pending`, a failure that someone forgot to write would leave its loads waiting for good.
 - **Does one bad pack condemn its load?** Here a failed strip, a damaged wrapping or an instrument
   that the cycle didn't suit counts against that pack alone.
+- **Should records that are well formed but unlikely be refused?** Here they're believed, and each
+  of these can release a pack: a failed test dated a year too early, a holding time longer than its
+  whole load, and a limit that's zero or negative. The alternatives are to require the tests in date
+  order, the readings to fit in the load, and the limits to be positive.
+- **Must the tables give limits for pressure and drying?** Here one that's left out isn't checked,
+  and needs no reading, so a forgotten limit looks like a deliberate one.
 
 ## Rules that must always hold
 1. A failed machine test holds every load since that machine's last passing test of the same kind.
@@ -33,11 +39,11 @@
 - A failed or unread machine test or strip counts even if the tables don't ask for its kind.
 - The most demanding instrument is found for each reading, since one may need the longest time while
   another stands the least heat. A reading exactly at its limit meets it.
-- A limit on pressure or drying that the tables leave out isn't checked, and needs no reading.
 - One kind of strip never stands in for another.
 - Shelf life counts from the day that the load started.
 - A pack with both a fault and missing evidence is due for reprocessing.
-- A kit counts only the packs that name it, and needs only enough of them to be released.
+- A kit counts only the packs that name it, and needs only enough of them to be released. One that
+  needs nothing is always complete.
 - Names match exactly, so `A` and full-width `Ａ` differ. They may be in any language, but have to
   start with a visible character, and have no control characters.
 - Two machines, loads, packs or kits whose ids differ only in width, spare spaces, invisible

@@ -49,7 +49,8 @@ days in Tokyo, counting the first, so a test that lasts 1 day lasts until midnig
 
 When a pending result is read, or a pack is reprocessed, replace its entry. Keep old machine tests,
 since a hold is worked out from them, but drop packs that have left the shelf. The time taken grows
-with packs × (tests + kits): a year's 33,600 packs took 0.4 s, and five years' took 6 s.
+with packs × (tests + kits): a year's 33,600 packs took 0.4 s, and five years' took 6 s. With a kit
+for each pack, 2,000 took 0.04 s and 30,000 took 15 s.
 
 ## The library
 
