@@ -1,23 +1,10 @@
 # Notes
 
 ## Open questions
-- **Is a held load waiting, or due for reprocessing?** Here it's due for reprocessing. A later pass
-  shows that the machine works again, not that it worked then, so there's nothing to wait for.
-- **Does a hold reach past the failed test?** Here it does, up to the next pass of the same kind.
-- **Should a test with no result yet, such as a spore test in the incubator, stop earlier loads?**
-  Here it does: every load that its failure would hold is waiting, since missing evidence never
-  releases a pack. The cost is that up to a week's packs from that machine wait while a weekly spore
-  test incubates. The alternative is to let them be used, and recall them if it fails.
-- **May a machine test's outcome be left out?** Here it may not, and the records are refused. Read
-  as `pending`, a failure that someone forgot to write would leave its loads waiting for good.
-- **Does one bad pack condemn its load?** Here a failed strip, a damaged wrapping or an instrument
-  that the cycle didn't suit counts against that pack alone.
 - **Should records that are well formed but unlikely be refused?** Here they're believed, and each
   of these can release a pack: a failed test dated a year too early, a holding time longer than its
   whole load, and a limit that's zero or negative. The alternatives are to require the tests in date
   order, the readings to fit in the load, and the limits to be positive.
-- **Must the tables give limits for pressure and drying?** Here one that's left out isn't checked,
-  and needs no reading, so a forgotten limit looks like a deliberate one.
 
 ## Rules that must always hold
 1. A failed machine test holds every load since that machine's last passing test of the same kind.
@@ -31,12 +18,23 @@
    is missing.
 
 ## Other rules
-- With no earlier pass, a hold reaches back to the machine's first load.
-- Ties go against release. A pass at the same time as a failure doesn't limit its hold, and a load
-  that was running at the time of the pass at either end of a hold is held. An unread test reaches
-  just as far.
-- A pass covers the load that it ran in and later ones, and never an earlier one.
+- A held load is due for reprocessing, since a later pass shows that the machine works again, and
+  not that it worked then.
+- A hold runs on past the failed test, to the next pass of the same kind. With no earlier pass, it
+  reaches back to the machine's first load.
+- An unread machine test makes every load that its failure would hold wait. So up to a week's packs
+  from a machine wait while its weekly spore test incubates.
+- A machine test must give its outcome, or the records are refused.
+- A pass covers the load that it ran in and later ones, and never an earlier one. A test at the very
+  moment that a load starts or finishes ran in that load, so a pass then covers it.
+- At the ends of a hold, ties go against release. A pass at the same time as a failure doesn't limit
+  its hold, and the load that the pass at either end ran in is held. An unread test reaches just as
+  far.
 - A failed or unread machine test or strip counts even if the tables don't ask for its kind.
+- A failed strip, a damaged wrapping or an instrument that the cycle didn't suit counts against its
+  own pack alone.
+- Limits for pressure and drying are optional, since not every machine prints those readings. One
+  that's left out isn't checked, and needs no reading.
 - The most demanding instrument is found for each reading, since one may need the longest time while
   another stands the least heat. A reading exactly at its limit meets it.
 - One kind of strip never stands in for another.

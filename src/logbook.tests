@@ -128,8 +128,8 @@ data Reader {
   doubts: List<Doubt> = [],
 }
 
-// Ties go against release, so loads start before the step's tests and end after them, and a
-// failed or unread test counts both before and after a pass.
+// A step's tests ran in the loads that start or end at that step. A failed or unread test counts
+// both before and after a pass that it's tied with.
 fn Reader.read_step(edit self, index: Int, step: Step) {
   if step.is_new_day {
     for _, edit standing in @standings { standing.days_left -= 1 }

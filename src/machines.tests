@@ -20,7 +20,8 @@ test "a weekly test lasts its own day and six more" {
 }
 
 test "a test in the load counts, but one after it doesn't" {
-  expect check_at("05 09:00", 1, [helix("05 09:45", :passed)]).status() == :released
+  in_load = helix(each("05 09:00", "05 09:45"), :passed)
+  expect check_at("05 09:00", 1, [in_load]).status() == :released
   expect check_at("05 09:00", 1, [helix("05 09:46", :passed)]).status() == :waiting
 }
 
