@@ -12,6 +12,13 @@ fn refused(exit_code: u8, message: Str) -> CommandResult {
   CommandResult { exit_code, stderr: "pack-release: {message}\n" }
 }
 
+// The example's text from one mark up to the next.
+fn example_between(first: Str, next: Str) -> Str {
+  start = morning.find_bytes(first) else panic("that's in the example")
+  end = morning.find_bytes(next) else panic("that's in the example")
+  morning[start..end]
+}
+
 test "reports on a file, or on standard input" with scenarios {
   with_tool(() => {
     expect run_command("morning.json {at_opening}") == CommandResult { stdout: morning_report }
@@ -72,5 +79,32 @@ test "a report that nobody is left to read exits with 3" with scenarios {
     expect tool.wait_for_exit(1s) == 3
     expect tool.stderr()
       == "pack-release: the report is incomplete: \"standard output\": it's closed\n"
+  })
+}
+
+test "a failure that's dated a year early is refused" with scenarios {
+  with_tool(() => {
+    expect run_command(at_opening, input: morning.replace("2027-01-08", "2026-01-08")) == refused(
+      1,
+      "helix test of machine B at 2026-01-08 08:00: it's listed after the one at 2027-01-07 08:00, but they must be oldest first",
+    )
+  })
+}
+
+test "tests may be tied, have any offset, and be mixed with other kinds and machines"
+    with scenarios {
+  mixed = """
+    "machine_tests": [
+      \{ "machine": "B", "kind": "helix", "at": "2027-01-07T08:00:00+09:00", "outcome": "passed" },
+      \{ "machine": "B", "kind": "helix", "at": "2027-01-08T08:00:00+09:00", "outcome": "failed" },
+      \{ "machine": "A", "kind": "helix", "at": "2027-01-07T07:00:00+09:00", "outcome": "passed" },
+      \{ "machine": "A", "kind": "helix", "at": "2027-01-06T23:00:00Z", "outcome": "passed" },
+      \{ "machine": "B", "kind": "helix", "at": "2027-01-07T23:00:00Z", "outcome": "passed" },
+      \{ "machine": "A", "kind": "spore", "at": "2027-01-04T08:30:00+09:00", "outcome": "passed" }
+    ],
+    """
+  input = morning.replace(example_between(`"machine_tests"`, `"loads"`), mixed)
+  with_tool(() => {
+    expect run_command(at_opening, input: input) == CommandResult { stdout: morning_report }
   })
 }
