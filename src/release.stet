@@ -5,6 +5,7 @@ import ./holds { Doubts, Hold }
 import ./kits { Shortfall }
 import ./machines
 import ./records { KitId, Load, MachineTest, Pack, PackId, Records }
+import ./slips
 import ./spellings { Lookalikes }
 import ./strips
 import ./wrappings
@@ -78,6 +79,7 @@ pub spec fn has_bad_record(clinic: Records, now: Moment) -> Bool {
     or spellings.has_lookalikes(clinic.loads.keys())
     or spellings.has_lookalikes(clinic.packs.keys())
     or spellings.has_lookalikes(clinic.kits.keys())
+    or slips.has_tests_out_of_order(clinic.machine_tests)
 }
 
 pub fn assess(clinic: Records, now: Moment) -> Assessment fails BadRecord {

@@ -1,6 +1,6 @@
 // Harms that must never happen, stated without repeating the rules that prevent them.
-import ./records { MachineTest, Pack, Records }
-import ./release { is_fit_for_use, is_spoiled }
+import ./records { Load, MachineTest, Pack, Records }
+import ./release { has_bad_record, is_fit_for_use, is_spoiled }
 
 // If the records of some passes are lost, or more failed or unread tests come to light, no pack is
 // released that wasn't before.
@@ -85,4 +85,27 @@ pub proof fn retest_clears_no_fault(
   require is_spoiled(pack, clinic, now)
 
   claim is_spoiled(pack, Records { ..clinic, machine_tests: retested }, now)
+}
+
+// Whatever date a failure is given, the records are refused or it spoils each pack from a load that
+// ran between the passes listed above it and those listed below it.
+pub proof fn no_date_hides_a_failure(
+  pack: Pack,
+  load: Load,
+  row: Int,
+  clinic: Records,
+  now: Moment,
+) {
+  spec tests = clinic.machine_tests
+
+  require 0 <= row < tests.size and tests[row].outcome == :failed
+  require pack.load is some(id) and clinic.loads.get(id) == load
+  require load.machine == tests[row].machine
+  require every index, run in tests {
+    if run.is_pass_of(load.machine, tests[row].kind) {
+      if index < row { run.at <= load.finished } else { load.started <= run.at }
+    }
+  }
+
+  claim has_bad_record(clinic, now) or is_spoiled(pack, clinic, now)
 }
