@@ -2,9 +2,8 @@
 
 ## Open questions
 - **Should records that are well formed but unlikely be refused?** Here they're believed, and each
-  of these can release a pack: a failed test dated a year too early, a holding time longer than its
-  whole load, and a limit that's zero or negative. The alternatives are to require the tests in date
-  order, the readings to fit in the load, and the limits to be positive.
+  of these can release a pack: a holding time longer than its whole load, and a limit that's zero or
+  negative. The alternatives are to require the readings to fit in the load, and the limits to be positive.
 
 ## Rules that must always hold
 1. A failed machine test holds every load since that machine's last passing test of the same kind.
@@ -16,6 +15,7 @@
 7. A kit is reported as incomplete unless released packs supply everything that it needs.
 8. A pack is due for reprocessing if something is known against it, and never just because evidence
    is missing.
+9. No pack is judged from records that have tests out of order.
 
 ## Other rules
 - A held load is due for reprocessing, since a later pass shows that the machine works again, and

@@ -47,6 +47,13 @@ An outcome is `passed`, `failed` or `pending`. A condition is `intact`, `torn`, 
 that's `pending`. While it is, the loads that its failure would hold are waiting. Days are calendar
 days in Tokyo, counting the first, so a test that lasts 1 day lasts until midnight.
 
+Records that can't be true are refused:
+
+- **The tests of one kind on one machine must be listed oldest first,** whatever their outcomes.
+  Times are compared as moments, whatever their offsets. Tests at the same moment may come in either
+  order, and other kinds and machines may be mixed in anywhere. A wrong date that leaves the order
+  intact can't be noticed.
+
 When a pending result is read, or a pack is reprocessed, replace its entry. Keep old machine tests,
 since a hold is worked out from them, but drop packs that have left the shelf. The time taken grows
 with packs × (tests + kits): a year's 33,600 packs took 0.4 s, and five years' took 6 s. With a kit
@@ -84,7 +91,8 @@ These hold for every answer from `assess`:
   isn't listed for the wrapping or for one of its instruments, or a reading missed a limit. Every
   other pack that isn't released is waiting.
 - A failed machine test makes a pack from that machine due for reprocessing, unless a pass of the
-  same kind came between the failure and the pack's load.
+  same kind came between the failure and the pack's load. Whatever date it's given, that includes
+  each load that ran between the passes listed above it and those listed below it.
 - A machine test with no result yet keeps the same packs from being released. So leaving results
   unread releases no pack that reading them wouldn't, whatever they'd have shown.
 - Each failed test is listed once, with the last pass before it and the first pass after it, of the
@@ -99,8 +107,9 @@ These hold for every answer from `assess`:
   released.
 
 `assess` refuses the records if, and only if, a machine test is on an unknown machine or in the
-future, a pack names an unlisted kit, or two machines, loads, packs or kits have ids that read the
-same. Which spellings read the same is only tested.
+future, tests are out of order, a pack names an unlisted kit, or two machines, loads, packs or kits
+have ids that read the same. Which spellings read the same is only tested, and so is what a refusal
+says.
 
 ## What's only tested
 

@@ -1,5 +1,6 @@
 // Compares the printed report with what someone would conclude by reading the sterilizers' logbook
-// from the top. The model compares no times, and the library gets JSON with the tests shuffled.
+// from the top. The model compares no times, and the library gets JSON with the tests shuffled as
+// far as they may be.
 import json
 import random
 import time
@@ -392,9 +393,19 @@ fn write_records(steps: [Step], needs: Needs, seed: u64) -> Text {
     }
   }
 
-  var rng = random.new(seed)
-  rng.shuffle(edit clinic.machine_tests)
+  shuffle(edit clinic.machine_tests, seed)
   json.encode(clinic)
+}
+
+// Mixes the machines, the kinds and any ties, but leaves each kind on each machine oldest first.
+fn shuffle(edit tests: List<MachineTest>, seed: u64) {
+  var rng = random.new(seed)
+  rng.shuffle(edit tests)
+  var newest_first =
+    tests.sorted_by(run => run.at).reversed().group_by(run => (run.machine, run.kind))
+  for edit run in tests {
+    run = newest_first[(run.machine, run.kind)].pop() else panic("there's one for each row")
+  }
 }
 
 fn print_report(steps: [Step], needs: Needs, seed: u64) -> Text {

@@ -23,6 +23,7 @@ pub data Assessment {
 pub type BadRecord =
   | test_on_unknown_machine(MachineTest)
   | test_in_future(MachineTest)
+  | tests_out_of_order(above: MachineTest, below: MachineTest)
   | unknown_kit(PackId, KitId)
   | listed_twice(Lookalikes)
 
@@ -164,6 +165,10 @@ fn refuse_bad_records(clinic: Records, now: Moment) fails BadRecord {
     else spellings.find_lookalikes(clinic.packs.keys())
     else spellings.find_lookalikes(clinic.kits.keys())
   if lookalikes is some(ids) { fail :listed_twice(ids) }
+
+  if slips.find_tests_out_of_order(clinic.machine_tests) is some((above, below)) {
+    fail :tests_out_of_order(above, below)
+  }
 }
 
 fn check_pack(pack: Pack, clinic: Records, doubts: Doubts, now: Moment) -> Findings {

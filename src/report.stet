@@ -26,9 +26,16 @@ pub fn describe_bad_record(bad: BadRecord) -> Text {
   match bad {
     :test_on_unknown_machine(run) => "{describe_test(run)}: the machine isn't in the tables"
     :test_in_future(run) => "{describe_test(run)}: that's after the time of this report"
+    :tests_out_of_order(above, below) => describe_disorder(above, below)
     :unknown_kit(pack, kit) => "pack {pack}: kit {kit} isn't listed"
     :listed_twice(ids) => "\"{ids.first}\" is listed again as \"{ids.second}\""
   }
+}
+
+// The two may be only seconds apart.
+fn describe_disorder(above: MachineTest, below: MachineTest) -> Text {
+  run = "{below.kind} test of machine {below.machine} at {tokyo.format_exactly(below.at)}"
+  "{run}: it's listed after the one at {tokyo.format_exactly(above.at)}, but they must be oldest first"
 }
 
 table heading(status: Status) -> Str {

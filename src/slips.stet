@@ -1,5 +1,6 @@
 // Finds slips of the pen that leave records which can't be true.
 import ./records { MachineTest }
+import ./tables { MachineId, TestKind }
 
 // Some test is listed above an older one of the same kind, on the same machine.
 pub spec fn has_tests_out_of_order(tests: [MachineTest]) -> Bool {
@@ -9,4 +10,27 @@ pub spec fn has_tests_out_of_order(tests: [MachineTest]) -> Bool {
       above.machine == below.machine and above.kind == below.kind and above.at > below.at
     }
   }
+}
+
+// Returns a test, and an older one of the same kind and machine that's listed below it.
+pub fn find_tests_out_of_order(tests: [MachineTest]) -> (MachineTest, MachineTest)? {
+  claim (result is not none) == has_tests_out_of_order(tests)
+
+  var latest = Map<(MachineId, TestKind), MachineTest>()
+  for row, below in tests {
+    invariant not has_tests_out_of_order(tests[..row])
+    invariant every done in tests[..row] {
+      latest.get((done.machine, done.kind)) is some(last) and done.at <= last.at
+    }
+
+    invariant every key, last in latest {
+      tests[..row].has(last) and key == (last.machine, last.kind)
+    }
+
+    series = (below.machine, below.kind)
+    if latest.get(series) is some(above) and above.at > below.at { return (above, below) }
+    latest[series] = below
+  }
+
+  none
 }

@@ -22,4 +22,15 @@ pub fn format(at: Moment) -> Text {
   "{time.date(local)} {clock.hour.zero_pad(2)}:{clock.minute.zero_pad(2)}"
 }
 
+// The same, with its seconds if it has any, such as 2027-01-08 08:30:05.
+pub fn format_exactly(at: Moment) -> Text {
+  micros = at.micros().floor_mod(60_000_000)
+  if micros == 0 { return format(at) }
+  seconds = "{(micros / 1_000_000).zero_pad(2)}.{(micros % 1_000_000).zero_pad(6)}"
+  "{format(at)}:{seconds.without_trailing_zeros()}"
+}
+
 expect format(Moment.epoch() + 15h + 5m) == "1970-01-02 00:05"
+expect format_exactly(Moment.epoch() + 10m) == "1970-01-01 09:10"
+expect format_exactly(Moment.epoch() + 10s) == "1970-01-01 09:00:10"
+expect format_exactly(Moment.epoch() + 5s + 20us) == "1970-01-01 09:00:05.00002"
