@@ -108,3 +108,40 @@ test "tests may be tied, have any offset, and be mixed with other kinds and mach
     expect run_command(at_opening, input: input) == CommandResult { stdout: morning_report }
   })
 }
+
+const misfit = "the holding and drying times can't be negative, or together longer than the load"
+
+test "readings that don't fit in their load are refused, even if no pack names it" with scenarios {
+  spare_load = """
+    "loads": \{
+      "A-42": \{
+        "machine": "A", "cycle": "B134",
+        "started": "2027-01-07T15:00:00+09:00", "finished": "2027-01-07T15:45:00+09:00",
+        "readings": \{ "hold_seconds": 240, "drying_seconds": -900 }
+      },
+    """
+  with_tool(() => {
+    expect run_command(at_opening, input: morning.replace(": 200,", ": 2000,"))
+      == refused(1, "load A-41: {misfit}")
+    expect run_command(at_opening, input: morning.replace(`"loads": {`, spare_load))
+      == refused(1, "load A-42: {misfit}")
+  })
+}
+
+test "readings may fill their load exactly" with scenarios {
+  with_tool(() => {
+    expect run_command(at_opening, input: morning.replace(": 200,", ": 1800,")).stdout
+      .contains("Released (2)\n  P-101\n  P-102\n")
+  })
+}
+
+test "readings that are left out take no time, and are missing evidence" with scenarios {
+  input = morning
+    .replace("13:15", "12:30")
+    .replace(example_between(`, "hold_seconds": 200`, `"drying_seconds"`), "")
+    .replace(`"drying_seconds": 900`, "")
+  with_tool(() => {
+    expect run_command(at_opening, input: input).stdout
+      .contains("Waiting (3)\n  P-101\n    - the load has no reading of its holding time\n")
+  })
+}
