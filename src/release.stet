@@ -81,6 +81,7 @@ pub spec fn has_bad_record(clinic: Records, now: Moment) -> Bool {
     or spellings.has_lookalikes(clinic.packs.keys())
     or spellings.has_lookalikes(clinic.kits.keys())
     or slips.has_tests_out_of_order(clinic.machine_tests)
+    or (any _, load in clinic.loads { not slips.has_room_for_readings(load) })
 }
 
 pub fn assess(clinic: Records, now: Moment) -> Assessment fails BadRecord {

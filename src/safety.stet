@@ -109,3 +109,16 @@ pub proof fn no_date_hides_a_failure(
 
   claim has_bad_record(clinic, now) or is_spoiled(pack, clinic, now)
 }
+
+// Whatever its readings say, a load releases nothing unless it really ran for long enough to hold
+// and dry each instrument in the pack.
+pub proof fn no_reading_hides_a_short_load(pack: Pack, load: Load, clinic: Records, now: Moment) {
+  require pack.load is some(id) and clinic.loads.get(id) == load
+  require not has_bad_record(clinic, now) and is_fit_for_use(pack, clinic, now)
+
+  claim every instrument, _ in pack.contents {
+    clinic.tables.limits_for(instrument, load.cycle) is some(limits)
+      and (load.finished - load.started).ms()
+        >= (limits.min_hold_seconds.units + (limits.min_drying_seconds?.units else 0)) * 10
+  }
+}

@@ -1,5 +1,5 @@
 // Finds slips of the pen that leave records which can't be true.
-import ./records { MachineTest }
+import ./records { Load, MachineTest }
 import ./tables { MachineId, TestKind }
 
 // Some test is listed above an older one of the same kind, on the same machine.
@@ -33,4 +33,13 @@ pub fn find_tests_out_of_order(tests: [MachineTest]) -> (MachineTest, MachineTes
   }
 
   none
+}
+
+// An Amount's unit is a hundredth, which is 10,000 microseconds.
+pub spec fn has_room_for_readings(load: Load) -> Bool {
+  holding = load.readings.hold_seconds?.units else 0
+  drying = load.readings.drying_seconds?.units else 0
+  holding >= 0
+    and drying >= 0
+    and load.started.micros() + (holding + drying) * 10_000 <= load.finished.micros()
 }
