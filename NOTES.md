@@ -1,9 +1,8 @@
 # Notes
 
 ## Open questions
-- **Should records that are well formed but unlikely be refused?** Here they're believed, and each
-  of these can release a pack: a holding time longer than its whole load, and a limit that's zero or
-  negative. The alternatives are to require the readings to fit in the load, and the limits to be positive.
+- **Should records that are well formed but unlikely be refused?** Here a limit that's zero or
+  negative is believed, and can release a pack. The alternative is to require it to be positive.
 
 ## Rules that must always hold
 1. A failed machine test holds every load since that machine's last passing test of the same kind.
@@ -15,7 +14,8 @@
 7. A kit is reported as incomplete unless released packs supply everything that it needs.
 8. A pack is due for reprocessing if something is known against it, and never just because evidence
    is missing.
-9. No pack is judged from records that have tests out of order.
+9. No pack is judged from records that have tests out of order, or readings that don't fit in their
+   load.
 
 ## Other rules
 - A held load is due for reprocessing, since a later pass shows that the machine works again, and

@@ -38,7 +38,7 @@ Replace them with those for your own machines and instruments. A field marked ? 
 | `tables.categories` | `strips`: the kinds that it needs. `cycles`: those that suit it, each with `min_celsius`, `max_celsius`, `min_hold_seconds`, `min_kpa`?, `min_drying_seconds`? |
 | `tables.wrappings` | `cycles` that suit it, `shelf_days` |
 | `machine_tests`? | `machine`, `kind`, `at` (when it ran, not when it was read), `outcome` |
-| `loads`? | `machine`, `cycle`, `started`, `finished`, `readings`?: `lowest_celsius`?, `highest_celsius`? and `lowest_kpa`? during the holding time, `hold_seconds`?, `drying_seconds`? |
+| `loads`? | `machine`, `cycle`, `started`, `finished` (when drying ended), `readings`?: `lowest_celsius`?, `highest_celsius`? and `lowest_kpa`? during the holding time, `hold_seconds`?, `drying_seconds`? |
 | `packs`? | `contents`? (a count of each instrument), `load`?, `wrapping`?, `condition`?, `strips`? (each a `kind` and an `outcome`?), `kit`? |
 | `kits`? | `needs`: a count of each instrument |
 
@@ -53,6 +53,9 @@ Records that can't be true are refused:
   Times are compared as moments, whatever their offsets. Tests at the same moment may come in either
   order, and other kinds and machines may be mixed in anywhere. A wrong date that leaves the order
   intact can't be noticed.
+- **Every load's holding and drying times must fit in it.** Neither may be negative, and together
+  they may not be longer than the time from `started` to `finished`. One that's left out adds
+  nothing, and is missing evidence.
 
 When a pending result is read, or a pack is reprocessed, replace its entry. Keep old machine tests,
 since a hold is worked out from them, but drop packs that have left the shelf. The time taken grows
@@ -86,6 +89,8 @@ These hold for every answer from `assess`:
   in a cycle that met every limit of every instrument in the pack. Its strips are all there and
   passed. Its wrapping is intact, suited the cycle and hasn't expired. Its machine had a current
   pass of each kind, and no failed or unread test stands against the load.
+- Whatever its readings say, a released pack's load lasted as long as the holding and drying that
+  each of its instruments needs.
 - A pack is due for reprocessing if, and only if, something on record counts against it
   (`is_spoiled`). Its load is held, a strip failed, its wrapping is damaged or expired, its cycle
   isn't listed for the wrapping or for one of its instruments, or a reading missed a limit. Every
@@ -107,9 +112,9 @@ These hold for every answer from `assess`:
   released.
 
 `assess` refuses the records if, and only if, a machine test is on an unknown machine or in the
-future, tests are out of order, a pack names an unlisted kit, or two machines, loads, packs or kits
-have ids that read the same. Which spellings read the same is only tested, and so is what a refusal
-says.
+future, tests are out of order, a load's readings don't fit in it, a pack names an unlisted kit, or
+two machines, loads, packs or kits have ids that read the same. Which spellings read the same is
+only tested, and so is what a refusal says.
 
 ## What's only tested
 

@@ -5,11 +5,11 @@ import json
 import random
 import time
 import ./findings { Status }
-import ./records { Kit, KitId, Load, LoadId, MachineTest, Outcome, Pack, PackId, Records }
+import ./records { Kit, KitId, Load, LoadId, MachineTest, Outcome, Pack, PackId, Readings, Records }
 import ./release
 import ./report
 import ./samples { clinic_tables, good_pack, good_readings, january }
-import ./tables { InstrumentName, Machine, MachineId, TestKind }
+import ./tables { CycleName, InstrumentName, Machine, MachineId, Tables, TestKind }
 
 type Sterilizer = a | b
 
@@ -42,8 +42,9 @@ type Needs = [[Need; 2]; 2]
 data Item { with_handpiece: Bool, flaw: PackFlaw?, kit: Treatment? }
 type Items = List<Item> where it.size <= 3
 
-// A load ends so many steps after the one that it starts in, so tests may run during it.
-type Steps = Int where 0 <= it <= 2
+// A load ends so many steps after the one that it starts in, so tests may run during it. One that
+// takes no time has no holding or drying time on record.
+type Steps = Int where 0 <= it <= 3
 data Batch { machine: Sterilizer, lasts: Steps, flaw: LoadFlaw?, items: Items }
 data Check { machine: Sterilizer, kind: Kind, outcome: Outcome }
 
@@ -212,8 +213,8 @@ fn Shelved.faults(self, item: Item) -> List<Text> {
   if item.flaw == :failed_strip { faults.push("the type 5 strip failed") }
   if item.has_handpiece() {
     if @batch.flaw == :wrong_cycle { faults.push("cycle N134 isn't accepted for handpiece") }
-    if @batch.flaw == :short_hold {
-      faults.push("the holding time was 200 s, but handpiece needs at least 210 s")
+    if @batch.flaw == :short_hold and @batch.lasts > 0 {
+      faults.push("the holding time was 20 s, but handpiece needs at least 21 s")
     }
   }
 
@@ -237,6 +238,13 @@ fn Shelved.gaps(self, item: Item, steps: [Step]) -> List<Text> {
 
   if item.has_handpiece() and @batch.flaw == :no_pressure {
     gaps.push("the load has no reading of its lowest pressure")
+  }
+
+  if @batch.lasts == 0 and item.flaw != :no_contents {
+    gaps.push("the load has no reading of its holding time")
+    if item.has_handpiece() and @batch.flaw != :wrong_cycle {
+      gaps.push("the load has no reading of its drying time")
+    }
   }
 
   match item.flaw else return gaps {
@@ -337,21 +345,27 @@ fn Item.record(self, load: LoadId) -> Pack {
 }
 
 fn Batch.record(self, started: Moment, finished: Moment) -> Load {
-  var load = Load {
-    machine: MachineId(@machine.name),
-    cycle: "B134",
-    started,
-    finished,
-    readings: good_readings,
+  var readings = Readings { ..good_readings, hold_seconds: 24, drying_seconds: 36 }
+  if @flaw == :no_pressure { readings.lowest_kpa = none }
+  if @flaw == :short_hold { readings.hold_seconds = 20 }
+  if @lasts == 0 {
+    readings = Readings { ..readings, hold_seconds: none, drying_seconds: none }
   }
 
-  match @flaw else return load {
-    :no_pressure => load.readings.lowest_kpa = none
-    :short_hold => load.readings.hold_seconds = 200
-    :wrong_cycle => load.cycle = "N134"
+  cycle: CycleName = if @flaw == :wrong_cycle { "N134" } else { "B134" }
+  Load { machine: MachineId(@machine.name), cycle, started, finished, readings }
+}
+
+// The usual tables, with times that a load of one minute can meet.
+fn quick_tables() -> Tables {
+  var accepted = clinic_tables()
+  for _, edit limits in accepted.categories["solid"].cycles { limits.min_hold_seconds = 18 }
+  for _, edit limits in accepted.categories["hollow"].cycles {
+    limits.min_hold_seconds = 21
+    limits.min_drying_seconds = 30
   }
 
-  load
+  accepted
 }
 
 fn Check.record(self, at: Moment) -> MachineTest {
@@ -364,7 +378,7 @@ fn Check.record(self, at: Moment) -> MachineTest {
 }
 
 fn write_records(steps: [Step], needs: Needs, seed: u64) -> Text {
-  var clinic = Records { tables: clinic_tables() }
+  var clinic = Records { tables: quick_tables() }
   for machine in Sterilizer.all {
     clinic.tables.machines[MachineId(machine.name)] = Machine {
       tests: Map.of_pairs([("helix", 1), ("spore", 3)]),

@@ -45,7 +45,7 @@ pub data Strip { kind: StripKind, outcome: Outcome = :pending }
 // A treatment kit. A pack names the kit that it's set aside for, so it can't count toward two.
 pub data Kit { needs: Map<InstrumentName, Count> }
 
-// One run of a sterilizer.
+// One run of a sterilizer. `finished` is when drying ended.
 pub data Load {
   machine: MachineId,
   cycle: CycleName,

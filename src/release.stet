@@ -4,7 +4,7 @@ import ./findings { Findings }
 import ./holds { Doubts, Hold }
 import ./kits { Shortfall }
 import ./machines
-import ./records { KitId, Load, MachineTest, Pack, PackId, Records }
+import ./records { KitId, Load, LoadId, MachineTest, Pack, PackId, Records }
 import ./slips
 import ./spellings { Lookalikes }
 import ./strips
@@ -18,12 +18,13 @@ pub data Assessment {
   incomplete_kits: Map<KitId, Shortfall>,
 }
 
-// A mistake that could put a hold on the wrong loads, give one pack two statuses, or leave an
-// incomplete kit out of the answer.
+// A mistake that could put a hold on the wrong loads, pass a bad cycle, give one pack two statuses,
+// or leave an incomplete kit out of the answer.
 pub type BadRecord =
   | test_on_unknown_machine(MachineTest)
   | test_in_future(MachineTest)
   | tests_out_of_order(above: MachineTest, below: MachineTest)
+  | readings_dont_fit(LoadId)
   | unknown_kit(PackId, KitId)
   | listed_twice(Lookalikes)
 
@@ -169,6 +170,10 @@ fn refuse_bad_records(clinic: Records, now: Moment) fails BadRecord {
 
   if slips.find_tests_out_of_order(clinic.machine_tests) is some((above, below)) {
     fail :tests_out_of_order(above, below)
+  }
+
+  for id, load in clinic.loads {
+    if not slips.readings_fit(load) { fail :readings_dont_fit(id) }
   }
 }
 

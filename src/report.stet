@@ -27,6 +27,7 @@ pub fn describe_bad_record(bad: BadRecord) -> Text {
     :test_on_unknown_machine(run) => "{describe_test(run)}: the machine isn't in the tables"
     :test_in_future(run) => "{describe_test(run)}: that's after the time of this report"
     :tests_out_of_order(above, below) => describe_disorder(above, below)
+    :readings_dont_fit(load) => "load {load}: the holding and drying times can't be negative, or together longer than the load"
     :unknown_kit(pack, kit) => "pack {pack}: kit {kit} isn't listed"
     :listed_twice(ids) => "\"{ids.first}\" is listed again as \"{ids.second}\""
   }

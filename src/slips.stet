@@ -1,6 +1,6 @@
 // Finds slips of the pen that leave records which can't be true.
 import ./records { Load, MachineTest }
-import ./tables { MachineId, TestKind }
+import ./tables { Amount, MachineId, TestKind }
 
 // Some test is listed above an older one of the same kind, on the same machine.
 pub spec fn has_tests_out_of_order(tests: [MachineTest]) -> Bool {
@@ -42,4 +42,15 @@ pub spec fn has_room_for_readings(load: Load) -> Bool {
   holding >= 0
     and drying >= 0
     and load.started.micros() + (holding + drying) * 10_000 <= load.finished.micros()
+}
+
+pub fn readings_fit(load: Load) -> Bool {
+  claim result == has_room_for_readings(load)
+
+  holding = load.readings.hold_seconds else 0
+  drying = load.readings.drying_seconds else 0
+  length = Amount.units((load.finished - load.started).ms() / 10)
+
+  // This subtracts, since the sum of two mistyped readings could overflow.
+  holding >= 0 and 0 <= drying <= length - holding
 }

@@ -1,7 +1,7 @@
-import ./records { Outcome, Records }
+import ./records { Outcome, Readings, Records }
 import ./release
 import ./report
-import ./samples { good_records, helix, january }
+import ./samples { good_records, helix, january, load_at }
 
 // The message that the records are refused with.
 fn refusal(clinic: Records) -> Text? {
@@ -21,4 +21,34 @@ test "tests out of order are refused whatever their outcomes, and whatever is li
   clinic.machine_tests += [above, between, below]
   expect refusal(clinic)
     == "helix test of machine A at 2027-01-06 07:59:59: it's listed after the one at 2027-01-06 08:00, but they must be oldest first"
+}
+
+const largest = Amount.units(Int.max_value())
+const smallest = Amount.units(Int.min_value())
+
+fn accepts_load(length: Duration, hold_seconds: Amount?, drying_seconds: Amount?) -> Bool {
+  load = load_at("05 09:00")
+  var clinic = good_records()
+  clinic.loads["spare"] = Load {
+    ..load,
+    finished: load.started + length,
+    readings: Readings { hold_seconds, drying_seconds },
+  }
+
+  refusal(clinic) is none
+}
+
+test accepts_load {
+  45m, 1800, 900          => true
+  45m, 1800.01, 900       => false
+  45m, 2700, none         => true
+  45m, 2700.01, none      => false
+  45m, none, 2700.01      => false
+  45m, -0.01, 900         => false
+  45m, 2701, -1           => false
+  45m, largest, largest   => false
+  45m, smallest, smallest => false
+  0s, 0, 0                => true
+  1500ms, 1, 0.5          => true
+  1500ms - 1us, 1, 0.5    => false
 }

@@ -38,7 +38,8 @@ fn built_by_hand(at: Moment) -> Records {
   }
 
   readings = Readings { hold_seconds: 200 }
-  clinic.loads["L1"] = Load { machine: "A", cycle: "B134", started: at, finished: at, readings }
+  started = at - 45m
+  clinic.loads["L1"] = Load { machine: "A", cycle: "B134", started, finished: at, readings }
   clinic.kits["exam"] = Kit { needs: Map.of_pairs([("mirror", 1)]) }
   clinic.packs["P1"] = Pack { load: "L1", strips: [Strip { kind: "type 4" }], kit: "exam" }
   clinic
