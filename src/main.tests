@@ -145,3 +145,31 @@ test "readings that are left out take no time, and are missing evidence" with sc
       .contains("Waiting (3)\n  P-101\n    - the load has no reading of its holding time\n")
   })
 }
+
+test "a limit of zero or less is refused, even if no pack is in its category" with scenarios {
+  spare_category = """
+    "categories": \{
+      "textile": \{
+        "strips": ["type 5"],
+        "cycles": \{
+          "B121": \{
+            "min_celsius": 121, "max_celsius": 124, "min_hold_seconds": 900,
+            "min_drying_seconds": -600
+          }
+        }
+      },
+    """
+  with_tool(() => {
+    expect run_command(at_opening, input: morning.replace("210", each("0", "-210")))
+      == refused(1, "category hollow, cycle B134: min_hold_seconds must be above zero")
+    expect run_command(at_opening, input: morning.replace(`"categories": {`, spare_category))
+      == refused(1, "category textile, cycle B121: min_drying_seconds must be above zero")
+  })
+}
+
+test "a limit may be as small as 0.01" with scenarios {
+  with_tool(() => {
+    expect run_command(at_opening, input: morning.replace("203", "0.01"))
+      == CommandResult { stdout: morning_report }
+  })
+}
