@@ -83,6 +83,7 @@ pub spec fn has_bad_record(clinic: Records, now: Moment) -> Bool {
     or spellings.has_lookalikes(clinic.kits.keys())
     or slips.has_tests_out_of_order(clinic.machine_tests)
     or (any _, load in clinic.loads { not slips.has_room_for_readings(load) })
+    or slips.has_limit_of_zero_or_less(clinic.tables)
 }
 
 pub fn assess(clinic: Records, now: Moment) -> Assessment fails BadRecord {

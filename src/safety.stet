@@ -122,3 +122,12 @@ pub proof fn no_reading_hides_a_short_load(pack: Pack, load: Load, clinic: Recor
         >= (limits.min_hold_seconds.units + (limits.min_drying_seconds?.units else 0)) * 10
   }
 }
+
+// Whatever the tables say, a load releases nothing unless it was held for some time, above 0 °C.
+pub proof fn no_limit_excuses_an_idle_load(pack: Pack, load: Load, clinic: Records, now: Moment) {
+  require pack.load is some(id) and clinic.loads.get(id) == load
+  require not has_bad_record(clinic, now) and is_fit_for_use(pack, clinic, now)
+
+  claim load.readings.hold_seconds is some(held) and held > 0
+  claim load.readings.lowest_celsius is some(low) and low > 0
+}

@@ -1,6 +1,6 @@
 // Finds slips of the pen that leave records which can't be true.
 import ./records { Load, MachineTest }
-import ./tables { Amount, MachineId, TestKind }
+import ./tables { Amount, CycleLimits, MachineId, Tables, TestKind }
 
 // Some test is listed above an older one of the same kind, on the same machine.
 pub spec fn has_tests_out_of_order(tests: [MachineTest]) -> Bool {
@@ -53,4 +53,19 @@ pub fn readings_fit(load: Load) -> Bool {
 
   // This subtracts, since the sum of two mistyped readings could overflow.
   holding >= 0 and 0 <= drying <= length - holding
+}
+
+pub spec fn has_limit_of_zero_or_less(accepted: Tables) -> Bool {
+  opaque
+  any _, category in accepted.categories {
+    any _, limits in category.cycles { not are_above_zero(limits) }
+  }
+}
+
+spec fn are_above_zero(limits: CycleLimits) -> Bool {
+  limits.min_celsius > 0
+    and limits.max_celsius > 0
+    and limits.min_hold_seconds > 0
+    and (if limits.min_kpa is some(kpa) { kpa > 0 })
+    and (if limits.min_drying_seconds is some(seconds) { seconds > 0 })
 }
