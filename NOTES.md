@@ -1,8 +1,7 @@
 # Notes
 
 ## Open questions
-- **Should records that are well formed but unlikely be refused?** Here a limit that's zero or
-  negative is believed, and can release a pack. The alternative is to require it to be positive.
+None.
 
 ## Rules that must always hold
 1. A failed machine test holds every load since that machine's last passing test of the same kind.
@@ -14,8 +13,8 @@
 7. A kit is reported as incomplete unless released packs supply everything that it needs.
 8. A pack is due for reprocessing if something is known against it, and never just because evidence
    is missing.
-9. No pack is judged from records that have tests out of order, or readings that don't fit in their
-   load.
+9. No pack is judged from records that have tests out of order, readings that don't fit in their
+   load, or a limit of zero or less.
 
 ## Other rules
 - A held load is due for reprocessing, since a later pass shows that the machine works again, and

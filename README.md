@@ -56,6 +56,9 @@ Records that can't be true are refused:
 - **Every load's holding and drying times must fit in it.** Neither may be negative, and together
   they may not be longer than the time from `started` to `finished`. One that's left out adds
   nothing, and is missing evidence.
+- **Every limit that the tables give for a cycle must be above zero,** even if no pack uses it.
+
+A wrong reading that still fits, or a wrong limit that's above zero, can't be noticed either.
 
 When a pending result is read, or a pack is reprocessed, replace its entry. Keep old machine tests,
 since a hold is worked out from them, but drop packs that have left the shelf. The time taken grows
@@ -90,7 +93,8 @@ These hold for every answer from `assess`:
   passed. Its wrapping is intact, suited the cycle and hasn't expired. Its machine had a current
   pass of each kind, and no failed or unread test stands against the load.
 - Whatever its readings say, a released pack's load lasted as long as the holding and drying that
-  each of its instruments needs.
+  each of its instruments needs. Whatever the tables say, it has a holding time and a lowest
+  temperature that are above zero.
 - A pack is due for reprocessing if, and only if, something on record counts against it
   (`is_spoiled`). Its load is held, a strip failed, its wrapping is damaged or expired, its cycle
   isn't listed for the wrapping or for one of its instruments, or a reading missed a limit. Every
@@ -112,9 +116,10 @@ These hold for every answer from `assess`:
   released.
 
 `assess` refuses the records if, and only if, a machine test is on an unknown machine or in the
-future, tests are out of order, a load's readings don't fit in it, a pack names an unlisted kit, or
-two machines, loads, packs or kits have ids that read the same. Which spellings read the same is
-only tested, and so is what a refusal says.
+future, tests are out of order, a load's readings don't fit in it, a limit is zero or less, a pack
+names an unlisted kit, or two machines, loads, packs or kits have ids that read the same. That holds
+for records that are built without JSON too. Which spellings read the same is only tested, and so is
+what a refusal says.
 
 ## What's only tested
 

@@ -128,7 +128,7 @@ fn Measure.meets(self, value: Amount, limit: Amount) -> Bool {
   if self == :highest_temperature { value <= limit } else { value >= limit }
 }
 
-fn Measure.limit_in(self, limits: CycleLimits) -> Amount? {
+pub fn Measure.limit_in(self, limits: CycleLimits) -> Amount? {
   match self {
     :lowest_temperature => limits.min_celsius
     :highest_temperature => limits.max_celsius

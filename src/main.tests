@@ -162,6 +162,8 @@ test "a limit of zero or less is refused, even if no pack is in its category" wi
   with_tool(() => {
     expect run_command(at_opening, input: morning.replace("210", each("0", "-210")))
       == refused(1, "category hollow, cycle B134: min_hold_seconds must be above zero")
+    expect run_command(at_opening, input: morning.replace("124", "-124"))
+      == refused(1, "category solid, cycle B121: max_celsius must be above zero")
     expect run_command(at_opening, input: morning.replace(`"categories": {`, spare_category))
       == refused(1, "category textile, cycle B121: min_drying_seconds must be above zero")
   })

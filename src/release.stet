@@ -1,5 +1,5 @@
 // The library's entry point. `assess` follows each pack's chain of evidence, and gives it a status.
-import ./cycles
+import ./cycles { Measure }
 import ./findings { Findings }
 import ./holds { Doubts, Hold }
 import ./kits { Shortfall }
@@ -8,6 +8,7 @@ import ./records { KitId, Load, LoadId, MachineTest, Pack, PackId, Records }
 import ./slips
 import ./spellings { Lookalikes }
 import ./strips
+import ./tables { CategoryName, CycleName }
 import ./wrappings
 
 // Each is in the order of the records. Ask a pack's findings for its `status()`.
@@ -25,6 +26,7 @@ pub type BadRecord =
   | test_in_future(MachineTest)
   | tests_out_of_order(above: MachineTest, below: MachineTest)
   | readings_dont_fit(LoadId)
+  | limit_of_zero_or_less(CategoryName, CycleName, Measure)
   | unknown_kit(PackId, KitId)
   | listed_twice(Lookalikes)
 
@@ -175,6 +177,10 @@ fn refuse_bad_records(clinic: Records, now: Moment) fails BadRecord {
 
   for id, load in clinic.loads {
     if not slips.readings_fit(load) { fail :readings_dont_fit(id) }
+  }
+
+  if slips.find_limit_of_zero_or_less(clinic.tables) is some((category, cycle, measure)) {
+    fail :limit_of_zero_or_less(category, cycle, measure)
   }
 }
 

@@ -28,6 +28,8 @@ pub fn describe_bad_record(bad: BadRecord) -> Text {
     :test_in_future(run) => "{describe_test(run)}: that's after the time of this report"
     :tests_out_of_order(above, below) => describe_disorder(above, below)
     :readings_dont_fit(load) => "load {load}: the holding and drying times can't be negative, or together longer than the load"
+    :limit_of_zero_or_less(category, cycle, measure) =>
+      "category {category}, cycle {cycle}: {limit_field(measure)} must be above zero"
     :unknown_kit(pack, kit) => "pack {pack}: kit {kit} isn't listed"
     :listed_twice(ids) => "\"{ids.first}\" is listed again as \"{ids.second}\""
   }
@@ -135,4 +137,12 @@ table unit(measure: Measure) -> Str {
   :lowest_temperature or :highest_temperature => "°C"
   :holding_time or :drying_time               => "s"
   :pressure                                   => "kPa"
+}
+
+table limit_field(measure: Measure) -> Str {
+  :lowest_temperature  => "min_celsius"
+  :highest_temperature => "max_celsius"
+  :holding_time        => "min_hold_seconds"
+  :pressure            => "min_kpa"
+  :drying_time         => "min_drying_seconds"
 }

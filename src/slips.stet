@@ -1,6 +1,7 @@
 // Finds slips of the pen that leave records which can't be true.
+import ./cycles { Measure }
 import ./records { Load, MachineTest }
-import ./tables { Amount, CycleLimits, MachineId, Tables, TestKind }
+import ./tables { Amount, CategoryName, CycleLimits, CycleName, MachineId, Tables, TestKind }
 
 // Some test is listed above an older one of the same kind, on the same machine.
 pub spec fn has_tests_out_of_order(tests: [MachineTest]) -> Bool {
@@ -68,4 +69,22 @@ spec fn are_above_zero(limits: CycleLimits) -> Bool {
     and limits.min_hold_seconds > 0
     and (if limits.min_kpa is some(kpa) { kpa > 0 })
     and (if limits.min_drying_seconds is some(seconds) { seconds > 0 })
+}
+
+pub fn find_limit_of_zero_or_less(accepted: Tables) -> (CategoryName, CycleName, Measure)? {
+  claim (result is not none) == has_limit_of_zero_or_less(accepted)
+
+  for name, category in accepted.categories {
+    for cycle, limits in category.cycles {
+      if first_of_zero_or_less(limits) is some(measure) { return (name, cycle, measure) }
+    }
+  }
+
+  none
+}
+
+fn first_of_zero_or_less(limits: CycleLimits) -> Measure? {
+  claim (result is none) == are_above_zero(limits)
+
+  Measure.all.first_where(measure => measure.limit_in(limits) is some(limit) and limit <= 0)
 }

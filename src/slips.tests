@@ -52,3 +52,18 @@ test accepts_load {
   1500ms, 1, 0.5          => true
   1500ms - 1us, 1, 0.5    => false
 }
+
+test "a limit of zero or less is named, even for a cycle that no load ran" {
+  limit: Amount = each(0, -0.01, smallest)
+  var clinic = good_records()
+  good = copy clinic.tables.categories["solid"].cycles["N134"]
+  (field, limits) = each(
+    ("min_celsius", CycleLimits { ..good, min_celsius: limit }),
+    ("max_celsius", CycleLimits { ..good, max_celsius: limit }),
+    ("min_hold_seconds", CycleLimits { ..good, min_hold_seconds: limit }),
+    ("min_kpa", CycleLimits { ..good, min_kpa: limit }),
+    ("min_drying_seconds", CycleLimits { ..good, min_drying_seconds: limit }),
+  )
+  clinic.tables.categories["solid"].cycles["N134"] = limits
+  expect refusal(clinic) == "category solid, cycle N134: {field} must be above zero"
+}

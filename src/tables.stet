@@ -37,13 +37,15 @@ pub data Category { cycles: Map<CycleName, CycleLimits>, strips: List<StripKind>
 // `cycles` are the ones that the wrapping suits.
 pub data Wrapping { cycles: List<CycleName>, shelf_days: Days }
 
+// A `max_celsius` of zero or less is left for `assess` to refuse, as any such limit is, since only
+// its message can name the category and the cycle.
 pub data CycleLimits {
   min_celsius: Amount,
   max_celsius: Amount,
   min_hold_seconds: Amount,
   min_kpa: Amount? = none,
   min_drying_seconds: Amount? = none,
-} where min_celsius <= max_celsius, "has min_celsius above max_celsius"
+} where min_celsius <= max_celsius or max_celsius <= 0, "has min_celsius above max_celsius"
 
 pub fn Tables.category_of(self, instrument: InstrumentName) -> read Category? {
   @categories.get((try @instruments.get(instrument)).category)
