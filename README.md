@@ -92,9 +92,9 @@ These hold for every answer from `assess`:
   in a cycle that met every limit of every instrument in the pack. Its strips are all there and
   passed. Its wrapping is intact, suited the cycle and hasn't expired. Its machine had a current
   pass of each kind, and no failed or unread test stands against the load.
-- Whatever its readings say, a released pack's load lasted as long as the holding and drying that
-  each of its instruments needs. Whatever the tables say, it has a holding time and a lowest
-  temperature that are above zero.
+- Whatever its readings say, a released pack's load has time between `started` and `finished` for
+  the holding and drying that each of its instruments needs. Whatever the tables say, it has a
+  holding time and a lowest temperature that are above zero.
 - A pack is due for reprocessing if, and only if, something on record counts against it
   (`is_spoiled`). Its load is held, a strip failed, its wrapping is damaged or expired, its cycle
   isn't listed for the wrapping or for one of its instruments, or a reading missed a limit. Every

@@ -83,7 +83,12 @@ pub spec fn has_bad_record(clinic: Records, now: Moment) -> Bool {
     or spellings.has_lookalikes(clinic.loads.keys())
     or spellings.has_lookalikes(clinic.packs.keys())
     or spellings.has_lookalikes(clinic.kits.keys())
-    or slips.has_tests_out_of_order(clinic.machine_tests)
+    or has_slip(clinic)
+}
+
+spec fn has_slip(clinic: Records) -> Bool {
+  opaque
+  slips.has_tests_out_of_order(clinic.machine_tests)
     or (any _, load in clinic.loads { not slips.has_room_for_readings(load) })
     or slips.has_limit_of_zero_or_less(clinic.tables)
 }
@@ -170,6 +175,11 @@ fn refuse_bad_records(clinic: Records, now: Moment) fails BadRecord {
     else spellings.find_lookalikes(clinic.packs.keys())
     else spellings.find_lookalikes(clinic.kits.keys())
   if lookalikes is some(ids) { fail :listed_twice(ids) }
+  refuse_slips(clinic)
+}
+
+fn refuse_slips(clinic: Records) fails BadRecord {
+  claim fails == has_slip(clinic)
 
   if slips.find_tests_out_of_order(clinic.machine_tests) is some((above, below)) {
     fail :tests_out_of_order(above, below)

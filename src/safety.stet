@@ -110,7 +110,7 @@ pub proof fn no_date_hides_a_failure(
   claim has_bad_record(clinic, now) or is_spoiled(pack, clinic, now)
 }
 
-// Whatever its readings say, a load releases nothing unless it really ran for long enough to hold
+// Whatever its readings say, a load releases nothing unless its start and finish leave time to hold
 // and dry each instrument in the pack.
 pub proof fn no_reading_hides_a_short_load(pack: Pack, load: Load, clinic: Records, now: Moment) {
   require pack.load is some(id) and clinic.loads.get(id) == load
