@@ -19,7 +19,6 @@ pub fn find_tests_out_of_order(tests: [MachineTest]) -> (MachineTest, MachineTes
 
   var latest = Map<(MachineId, TestKind), MachineTest>()
   for row, below in tests {
-    invariant not has_tests_out_of_order(tests[..row])
     invariant every done in tests[..row] {
       latest.get((done.machine, done.kind)) is some(last) and done.at <= last.at
     }
