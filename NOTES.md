@@ -1,12 +1,16 @@
 # Notes
 
 ## Open questions
-None.
+- Should a use be refused if it names one load, but `packs` has that pack in another load that ran
+  between that one and the use? One of the two entries must be wrong. Today it's accepted: the pack
+  is due for reprocessing, and the visit is traced by the use's own load alone. So the visit isn't
+  listed if only the other load is held.
 
 ## Rules that must always hold
 1. A failed machine test holds every load since that machine's last passing test of the same kind.
 2. A pack is judged by its most demanding instrument.
-3. Missing evidence never releases a pack, and that includes the result of a machine test.
+3. Missing evidence never releases a pack, and that includes the result of a machine test, unless
+   the test is still incubating.
 4. Every pack has exactly one status.
 5. A pack with a failed strip, or with damaged or expired wrapping, is never released.
 6. A pack whose evidence is all there, and all good, is released.
@@ -15,14 +19,22 @@ None.
    is missing.
 9. No pack is judged from records that have tests out of order, readings that don't fit in their
    load, or a limit of zero or less.
+10. An incubating test never releases a pack that wouldn't be released without that test.
+11. A visit is listed if, and only if, it used a pack from a held load.
+12. A used pack is never released until it's been sterilized again.
 
 ## Other rules
 - A held load is due for reprocessing, since a later pass shows that the machine works again, and
   not that it worked then.
 - A hold runs on past the failed test, to the next pass of the same kind. With no earlier pass, it
   reaches back to the machine's first load.
-- An unread machine test makes every load that its failure would hold wait. So up to a week's packs
-  from a machine wait while its weekly spore test incubates.
+- An unread machine test makes every load that its failure would hold wait, unless it's incubating.
+  One with no `incubation_days` for its kind and machine never is.
+- An incubating test is listed even if a later test has passed, or no pack depends on it.
+- `load_tests` may name a kind that the load's machine doesn't list. The pack still needs that pass.
+- A used pack whose load isn't given, or has no record, waits, since it may have been sterilized
+  again.
+- A use that's entered twice gets two lines. Two spellings of a visit's name are two visits.
 - A machine test must give its outcome, or the records are refused.
 - A pass covers the load that it ran in and later ones, and never an earlier one. A test at the very
   moment that a load starts or finishes ran in that load, so a pass then covers it.
