@@ -62,6 +62,7 @@ pub type CycleName = tables.CycleName
 pub type WrappingName = tables.WrappingName
 pub type Amount = tables.Amount
 pub type Days = tables.Days
+pub type IncubationDays = tables.IncubationDays
 pub type Count = records.Count
 
 // The answer

@@ -1,11 +1,14 @@
 // Works out how far a failed or unread machine test casts doubt.
+import ./incubation
 import ./records { Load, MachineTest }
+import ./tables { Machine, MachineId }
 
 // The time in which a machine can't be trusted if the test `cause` failed. With no `last_pass` it
 // reaches back to the machine's first load, and with no `next_pass` it hasn't ended.
 pub data Hold { cause: MachineTest, last_pass: Moment?, next_pass: Moment? }
 
 // The holds of the failed tests, and those that the unread tests would turn out to make by failing.
+// A test that's still incubating has none.
 pub data Doubts { failed: List<Hold>, unread: List<Hold> }
 
 // A test bears on each load of its machine, unless a pass of the same kind stands between the two.
@@ -22,14 +25,28 @@ pub spec fn is_held(load: Load, tests: [MachineTest]) -> Bool {
   any run in tests { run.outcome == :failed and bears_on(run, load, tests) }
 }
 
-pub spec fn awaits_result(load: Load, tests: [MachineTest]) -> Bool {
-  any run in tests { run.outcome == :pending and bears_on(run, load, tests) }
+pub spec fn awaits_result(
+  load: Load,
+  tests: [MachineTest],
+  machines: Map<MachineId, Machine>,
+  now: Moment,
+) -> Bool {
+  any run in tests {
+    run.outcome == :pending
+      and not incubation.incubates(run, machines, now)
+      and bears_on(run, load, tests)
+  }
 }
 
-pub spec fn are_doubts_of(doubts: Doubts, tests: [MachineTest]) -> Bool {
+pub spec fn are_doubts_of(
+  doubts: Doubts,
+  tests: [MachineTest],
+  machines: Map<MachineId, Machine>,
+  now: Moment,
+) -> Bool {
   every load: Load {
     doubts.failed.any(hold => hold.covers(load)) == is_held(load, tests)
-      and doubts.unread.any(hold => hold.covers(load)) == awaits_result(load, tests)
+      and doubts.unread.any(hold => hold.covers(load)) == awaits_result(load, tests, machines, now)
   }
 }
 
@@ -63,14 +80,17 @@ pub spec fn are_exact(all_holds: [Hold], tests: [MachineTest]) -> Bool {
     and every hold in all_holds { has_exact_ends(hold, tests) }
 }
 
-// Finds a hold for each failed or unread test. The tests may be in any order.
-pub fn find_doubts(tests: [MachineTest]) -> Doubts {
+// Finds a hold for each failed or overdue test. The tests may be in any order.
+pub fn find_doubts(tests: [MachineTest], machines: Map<MachineId, Machine>, now: Moment) -> Doubts {
   claim are_exact(result.failed, tests)
-  claim are_doubts_of(result, tests)
+  claim are_doubts_of(result, tests, machines, now)
 
+  overdue = tests.filter(
+    run => run.outcome == :pending and not incubation.is_incubating(run, machines, now)
+  )
   Doubts {
     failed: tests.filter(run => run.outcome == :failed).map(run => hold_for(run, tests)),
-    unread: tests.filter(run => run.outcome == :pending).map(run => hold_for(run, tests)),
+    unread: overdue.map(run => hold_for(run, tests)),
   }
 }
 

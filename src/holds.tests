@@ -1,7 +1,11 @@
 import ./samples { helix, january, load_at }
 
+fn failed_holds(tests: [MachineTest]) -> List<Hold> {
+  find_doubts(tests, Map(), january("31 12:00")).failed
+}
+
 fn holds_load_at(start: Str, tests: [MachineTest]) -> Bool {
-  find_doubts(tests).failed.any(hold => hold.covers(load_at(start)))
+  failed_holds(tests).any(hold => hold.covers(load_at(start)))
 }
 
 test "a hold runs from the last pass to the next one, whatever the order of the records" {
@@ -13,7 +17,7 @@ test "a hold runs from the last pass to the next one, whatever the order of the 
     helix("04 08:00", :passed),
     helix("07 08:00", :passed),
   ]
-  expect find_doubts(tests).failed
+  expect failed_holds(tests)
     == [Hold { cause: failure, last_pass: january("05 08:00"), next_pass: january("07 08:00") }]
   expect holds_load_at(each("05 09:00", "06 09:00"), tests)
   expect not holds_load_at(each("04 09:00", "07 09:00"), tests)

@@ -53,6 +53,10 @@ type Event = next_day | all_tests_pass(Sterilizer) | one_test(Check) | load(Batc
 // A tied line has the same time as the one above it.
 data Line { event: Event, is_tied: Bool }
 
+// How long each kind of test takes to read on each machine, if its result isn't due at once.
+type Wait = Int where 1 <= it <= 4
+data Policy { waits: [[Wait?; 2]; 2] }
+
 // A line takes at most a minute, so that a day's lines never run past midnight.
 type Logbook = List<Line> where it.size <= 500
 
@@ -124,10 +128,15 @@ data Shelved {
 // How far a failed test casts doubt, as far as the reader has got.
 data Doubt { failure: Check, at: Moment, since: Moment?, until: Moment? = none }
 
+// An unread test whose result isn't due yet.
+data Culture { title: Text, days_left: Int }
+
 data Reader {
+  policy: Policy,
   standings: Map<(Sterilizer, Kind), Standing> = Map(),
   shelf: List<Shelved> = [],
   doubts: List<Doubt> = [],
+  incubator: List<Culture> = [],
 }
 
 // A step's tests ran in the loads that start or end at that step. A failed or unread test counts
@@ -136,6 +145,8 @@ fn Reader.read_step(edit self, index: Int, step: Step) {
   if step.is_new_day {
     for _, edit standing in @standings { standing.days_left -= 1 }
     for edit load in @shelf { load.age_in_days += 1 }
+    for edit culture in @incubator { culture.days_left -= 1 }
+    @incubator.retain(culture => culture.days_left > 0)
   }
 
   for batch in step.batches {
@@ -189,6 +200,9 @@ fn Reader.recall(edit self, failure: Check, at: Moment) -> Doubt {
 fn Reader.stop(edit self, unread: Check, at: Moment) {
   standing = copy @standing(unread.machine, unread.kind)
   for load in standing.loads { @shelf[load].unread.push(unread.title(at)) }
+  if @policy.waits[Int(unread.machine)][Int(unread.kind)] is some(days) {
+    @incubator.push(Culture { title: unread.title(at), days_left: days })
+  }
 }
 
 fn Reader.pass(edit self, check: Check, index: Int, at: Moment) {
@@ -267,9 +281,14 @@ fn Shelved.gaps(self, item: Item, steps: [Step]) -> List<Text> {
 data Entry { title: Text, details: List<Text> }
 data Verdict { item: Item, status: Status, entry: Entry }
 
-fn read_logbook(steps: [Step]) -> Reader {
-  var reader = Reader {}
+// At the end, nothing waits for the tests that are still in the incubator.
+fn read_logbook(steps: [Step], policy: Policy) -> Reader {
+  var reader = Reader { policy }
   for index, step in steps { reader.read_step(index, step) }
+  for edit load in reader.shelf {
+    load.unread.retain(title => not reader.incubator.any(culture => culture.title == title))
+  }
+
   reader
 }
 
@@ -377,12 +396,16 @@ fn Check.record(self, at: Moment) -> MachineTest {
   }
 }
 
-fn write_records(steps: [Step], needs: Needs, seed: u64) -> Text {
+fn write_records(steps: [Step], policy: Policy, needs: Needs, seed: u64) -> Text {
   var clinic = Records { tables: quick_tables() }
   for machine in Sterilizer.all {
-    clinic.tables.machines[MachineId(machine.name)] = Machine {
-      tests: Map.of_pairs([("helix", 1), ("spore", 3)]),
+    var entry = Machine { tests: Map.of_pairs([("helix", 1), ("spore", 3)]) }
+    for kind in Kind.all {
+      entry.incubation_days[TestKind(kind.name)] =
+        policy.waits[Int(machine)][Int(kind)] else continue
     }
+
+    clinic.tables.machines[MachineId(machine.name)] = entry
   }
 
   for treatment in Treatment.all {
@@ -422,8 +445,8 @@ fn shuffle(edit tests: List<MachineTest>, seed: u64) {
   }
 }
 
-fn print_report(steps: [Step], needs: Needs, seed: u64) -> Text {
-  clinic = records.from_json(write_records(steps, needs, seed))
+fn print_report(steps: [Step], policy: Policy, needs: Needs, seed: u64) -> Text {
+  clinic = records.from_json(write_records(steps, policy, needs, seed))
   report.render(release.assess(clinic, steps[steps.size - 1].at))
 }
 
@@ -451,12 +474,13 @@ fn entries_with(status: Status, verdicts: [Verdict]) -> List<Entry> {
 
 test "the report lists each pack once, with the status and reasons that the logbook gives it" (
   lines: Logbook,
+  policy: Policy,
   needs: Needs,
   seed: u64,
 ) {
   steps = steps_of(lines)
-  verdicts = read_logbook(steps).verdicts(steps)
-  printed = print_report(steps, needs, seed)
+  verdicts = read_logbook(steps, policy).verdicts(steps)
+  printed = print_report(steps, policy, needs, seed)
   expect entries_under("Released", printed) == entries_with(:released, verdicts)
   expect entries_under("Waiting", printed) == entries_with(:waiting, verdicts)
   expect entries_under("Due for reprocessing", printed) == entries_with(:reprocess, verdicts)
@@ -464,22 +488,24 @@ test "the report lists each pack once, with the status and reasons that the logb
 
 test "the report lists the kits that the logbook leaves incomplete" (
   lines: Logbook,
+  policy: Policy,
   needs: Needs,
   seed: u64,
 ) {
   steps = steps_of(lines)
-  verdicts = read_logbook(steps).verdicts(steps)
-  expect entries_under("Incomplete kits", print_report(steps, needs, seed))
+  verdicts = read_logbook(steps, policy).verdicts(steps)
+  expect entries_under("Incomplete kits", print_report(steps, policy, needs, seed))
     == Treatment.all.filter_map(kit => incomplete_kit(kit, needs, verdicts))
 }
 
 test "the report lists each failed test, with the passes on either side of it" (
   lines: Logbook,
+  policy: Policy,
   needs: Needs,
   seed: u64,
 ) {
   steps = steps_of(lines)
-  listed = entries_under("Failed machine tests", print_report(steps, needs, seed))
-  expected = read_logbook(steps).doubts.map(doubt => doubt.entry())
+  listed = entries_under("Failed machine tests", print_report(steps, policy, needs, seed))
+  expected = read_logbook(steps, policy).doubts.map(doubt => doubt.entry())
   expect listed.sorted_by(entry => entry.title[..]) == expected.sorted_by(entry => entry.title[..])
 }

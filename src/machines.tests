@@ -1,10 +1,15 @@
-import ./samples { helix, load_at }
+import ./samples { helix, january, load_at }
 
 // Checks a load on a machine whose helix test lasts so many days.
 fn check_at(start: Str, days: Days, tests: [MachineTest]) -> Findings {
   machines =
     Map<MachineId, Machine>.of_pairs([("A", Machine { tests: Map.of_pairs([("helix", days)]) })])
-  check_machine(load_at(start), machines, tests, holds.find_doubts(tests))
+  check_machine(
+    load_at(start),
+    machines,
+    tests,
+    holds.find_doubts(tests, machines, january("31 12:00")),
+  )
 }
 
 test "a daily test lasts until midnight in Tokyo" {
@@ -46,7 +51,8 @@ test "a held load is due for reprocessing, even if a test is missing too" {
 
 test "a machine that isn't in the tables vouches for nothing" {
   tests = [helix("05 08:00", :passed)]
-  expect check_machine(load_at("05 09:00"), Map(), tests, holds.find_doubts(tests))
+  doubts = holds.find_doubts(tests, Map(), january("31 12:00"))
+  expect check_machine(load_at("05 09:00"), Map(), tests, doubts)
     == Findings { gaps: [:unknown_machine("A")] }
 }
 

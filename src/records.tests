@@ -31,3 +31,16 @@ test refusal {
   `["type 5"]`, "[]"                          => "needs a kind of strip"
   "mirror", "ミラー"                          => "accepted"
 }
+
+fn incubation_refusal(days: Str) -> Text {
+  refusal(`"spore": 7 }`, `"spore": 7 }, "incubation_days": { "spore": ` + days + " }")
+}
+
+test incubation_refusal {
+  "1"    => "accepted"
+  "30"   => "accepted"
+  "0"    => "must be 1 to 30"
+  "31"   => "must be 1 to 30"
+  "2.5"  => "must be a whole number"
+  "null" => "is null"
+}

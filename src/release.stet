@@ -48,7 +48,7 @@ pub spec fn is_good_load(load: Load, pack: Pack, clinic: Records, now: Moment) -
     and (every instrument, _ in pack.contents { cycles.is_suited(instrument, load, clinic.tables) })
     and wrappings.is_well_wrapped(pack, load, clinic.tables, now)
     and machines.is_tested(load, clinic.tables.machines, clinic.machine_tests)
-    and not holds.awaits_result(load, clinic.machine_tests)
+    and not holds.awaits_result(load, clinic.machine_tests, clinic.tables.machines, now)
     and not holds.is_held(load, clinic.machine_tests)
 }
 
@@ -151,7 +151,7 @@ pub fn assess(clinic: Records, now: Moment) -> Assessment fails BadRecord {
   }
 
   refuse_bad_records(clinic, now)
-  doubts = holds.find_doubts(clinic.machine_tests)
+  doubts = holds.find_doubts(clinic.machine_tests, clinic.tables.machines, now)
   var packs = Map<PackId, Findings>()
   for id, pack in clinic.packs { packs[id] = check_pack(pack, clinic, doubts, now) }
   incomplete_kits = kits.find_incomplete(clinic, packs)
@@ -195,7 +195,7 @@ fn refuse_slips(clinic: Records) fails BadRecord {
 }
 
 fn check_pack(pack: Pack, clinic: Records, doubts: Doubts, now: Moment) -> Findings {
-  proved require holds.are_doubts_of(doubts, clinic.machine_tests)
+  proved require holds.are_doubts_of(doubts, clinic.machine_tests, clinic.tables.machines, now)
   claim result.is_clear() == is_fit_for_use(pack, clinic, now)
   claim result.has_fault() == is_spoiled(pack, clinic, now)
   claim if is_in_held_load(pack, clinic) { result.has_fault() }
@@ -215,7 +215,7 @@ fn check_pack(pack: Pack, clinic: Records, doubts: Doubts, now: Moment) -> Findi
 }
 
 fn check_load(load: Load, pack: Pack, clinic: Records, doubts: Doubts, now: Moment) -> Findings {
-  proved require holds.are_doubts_of(doubts, clinic.machine_tests)
+  proved require holds.are_doubts_of(doubts, clinic.machine_tests, clinic.tables.machines, now)
   claim result.is_clear() == is_good_load(load, pack, clinic, now)
   claim result.has_fault() == is_bad_load(load, pack, clinic, now)
 

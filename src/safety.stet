@@ -1,4 +1,6 @@
 // Harms that must never happen, stated without repeating the rules that prevent them.
+import ./holds
+import ./incubation { incubates }
 import ./records { Load, MachineTest, Pack, Records }
 import ./release { has_bad_record, is_fit_for_use, is_spoiled }
 
@@ -18,7 +20,7 @@ pub proof fn worse_tests_release_nothing(
 }
 
 // Leaving the results of some machine tests unread releases no pack that reading them wouldn't,
-// whatever they'd have shown.
+// whatever they'd have shown. The one exception is a failure that's still incubating.
 pub proof fn unread_results_release_nothing(
   pack: Pack,
   clinic: Records,
@@ -27,12 +29,50 @@ pub proof fn unread_results_release_nothing(
 ) {
   require partly_read.size == clinic.machine_tests.size
   require every index, run in clinic.machine_tests {
-    partly_read[index] == run or partly_read[index] == MachineTest { ..run, outcome: :pending }
+    partly_read[index] == run
+      or (partly_read[index] == MachineTest { ..run, outcome: :pending }
+        and not (run.outcome == :failed
+          and incubates(partly_read[index], clinic.tables.machines, now)))
   }
 
   require not is_fit_for_use(pack, clinic, now)
 
   claim not is_fit_for_use(pack, Records { ..clinic, machine_tests: partly_read }, now)
+}
+
+// An incubating test, wherever it's listed, releases no pack, stops none and clears no fault.
+pub proof fn incubating_test_changes_nothing(
+  pack: Pack,
+  clinic: Records,
+  with_it: List<MachineTest>,
+  unread: MachineTest,
+  now: Moment,
+) {
+  spec tested = Records { ..clinic, machine_tests: with_it }
+
+  require incubates(unread, clinic.tables.machines, now)
+  require every run in with_it { run == unread or clinic.machine_tests.has(run) }
+  require every run in clinic.machine_tests { with_it.has(run) }
+
+  claim is_fit_for_use(pack, tested, now) == is_fit_for_use(pack, clinic, now)
+  claim is_spoiled(pack, tested, now) == is_spoiled(pack, clinic, now)
+}
+
+// Whatever the tables say, a test that's still unread after 30 days keeps back each pack that its
+// failure would hold.
+pub proof fn no_test_incubates_forever(
+  pack: Pack,
+  load: Load,
+  unread: MachineTest,
+  clinic: Records,
+  now: Moment,
+) {
+  require pack.load is some(id) and clinic.loads.get(id) == load
+  require clinic.machine_tests.has(unread) and unread.outcome == :pending
+  require holds.bears_on(unread, load, clinic.machine_tests)
+  require now.seconds() - unread.at.seconds() >= 30 * 24 * 3600
+
+  claim not is_fit_for_use(pack, clinic, now)
 }
 
 // An instrument that wouldn't be released alone isn't released by packing it with others.

@@ -47,6 +47,10 @@ pub fn helix(at: Str, outcome: Outcome) -> MachineTest {
   MachineTest { machine: "A", kind: "helix", at: january(at), outcome }
 }
 
+pub fn spore(at: Str, outcome: Outcome) -> MachineTest {
+  MachineTest { ..helix(at, outcome), kind: "spore" }
+}
+
 // A handpiece demands more than a mirror in every way but one: it can stand more heat.
 pub fn clinic_tables() -> Tables {
   solid = CycleLimits { min_celsius: 132, max_celsius: 136, min_hold_seconds: 180 }
@@ -86,4 +90,13 @@ pub fn good_records() -> Records {
     loads: Map.of_pairs([("L1", load_at("05 09:00"))]),
     packs: Map.of_pairs([("P1", good_pack())]),
   }
+}
+
+// The example with just P-101 and its kit, where machine A's spore test takes three days to read.
+pub fn incubating_records() -> Records {
+  source = morning.replace(`"spore": 7 }`, `"spore": 7 }, "incubation_days": { "spore": 3 }`)
+  var clinic = records.from_json(source)
+  clinic.packs.retain((id, _) => id == "P-101")
+  clinic.kits.retain((id, _) => id == "exam")
+  clinic
 }

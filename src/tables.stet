@@ -14,6 +14,9 @@ pub type StripKind = Name<Strip>
 // midnight".
 pub type Days = Int where it >= 1
 
+// How long a test takes to read, counted in the same way.
+pub type IncubationDays = Int where 1 <= it <= 30
+
 // A reading, or a limit on one. It's exact, so 133.99 never rounds up to 134.
 pub type Amount = Decimal(2)
 
@@ -24,8 +27,12 @@ pub data Tables {
   wrappings: Map<WrappingName, Wrapping>,
 }
 
-// `tests` has each kind of test that the machine needs, and how long a pass lasts.
-pub data Machine { tests: Map<TestKind, Days> } where not tests.is_empty(), "needs a kind of test"
+// `tests` has each kind of test that the machine needs, and how long a pass lasts. A kind that
+// isn't in `incubation_days` has its result due at once.
+pub data Machine {
+  tests: Map<TestKind, Days>,
+  incubation_days: Map<TestKind, IncubationDays> = Map(),
+} where not tests.is_empty(), "needs a kind of test"
 
 pub data Instrument { category: CategoryName }
 
