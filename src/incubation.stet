@@ -1,6 +1,6 @@
 // Tells which unread machine tests aren't due yet.
 import ./records { MachineTest }
-import ./tables { IncubationDays, Machine, MachineId }
+import ./tables { IncubationDays, Machine, MachineId, TestKind }
 import ./tokyo
 
 // The test is unread, and the days that its machine gives that kind haven't run out.
@@ -22,4 +22,24 @@ pub fn is_incubating(run: MachineTest, machines: Map<MachineId, Machine>, now: M
 
 fn days_for(run: MachineTest, machines: Map<MachineId, Machine>) -> IncubationDays? {
   (try machines.get(run.machine)).incubation_days.get(run.kind)
+}
+
+// Some machine has incubation days for a kind that isn't among its tests.
+pub spec fn has_unlisted_kind(machines: Map<MachineId, Machine>) -> Bool {
+  opaque
+  any _, machine in machines {
+    any kind, _ in machine.incubation_days { not machine.tests.has(kind) }
+  }
+}
+
+pub fn find_unlisted_kind(machines: Map<MachineId, Machine>) -> (MachineId, TestKind)? {
+  claim (result is not none) == has_unlisted_kind(machines)
+
+  for id, machine in machines {
+    for kind, _ in machine.incubation_days {
+      if not machine.tests.has(kind) { return (id, kind) }
+    }
+  }
+
+  none
 }

@@ -175,3 +175,11 @@ test "a limit may be as small as 0.01" with scenarios {
       == CommandResult { stdout: morning_report }
   })
 }
+
+test "incubation days for a kind that only another machine lists are refused" with scenarios {
+  input = morning.replace(`{ "helix": 1 }`, `{ "helix": 1 }, "incubation_days": { "spore": 3 }`)
+  with_tool(() => {
+    expect run_command(at_opening, input: input)
+      == refused(1, "machine B: spore has incubation days, but isn't in its tests")
+  })
+}

@@ -2,13 +2,14 @@
 import ./cycles { Measure }
 import ./findings { Findings }
 import ./holds { Doubts, Hold }
+import ./incubation
 import ./kits { Shortfall }
 import ./machines
 import ./records { KitId, Load, LoadId, MachineTest, Pack, PackId, Records }
 import ./slips
 import ./spellings { Lookalikes }
 import ./strips
-import ./tables { CategoryName, CycleName }
+import ./tables { CategoryName, CycleName, MachineId, TestKind }
 import ./wrappings
 
 // Each is in the order of the records. Ask a pack's findings for its `status()`.
@@ -29,6 +30,7 @@ pub type BadRecord =
   | limit_of_zero_or_less(CategoryName, CycleName, Measure)
   | unknown_kit(PackId, KitId)
   | listed_twice(Lookalikes)
+  | incubation_of_unlisted_kind(MachineId, TestKind)
 
 // The whole chain of evidence for one pack.
 pub spec fn is_fit_for_use(pack: Pack, clinic: Records, now: Moment) -> Bool {
@@ -84,6 +86,7 @@ pub spec fn has_bad_record(clinic: Records, now: Moment) -> Bool {
     or spellings.has_lookalikes(clinic.packs.keys())
     or spellings.has_lookalikes(clinic.kits.keys())
     or has_slip(clinic)
+    or incubation.has_unlisted_kind(clinic.tables.machines)
 }
 
 spec fn has_slip(clinic: Records) -> Bool {
@@ -176,6 +179,9 @@ fn refuse_bad_records(clinic: Records, now: Moment) fails BadRecord {
     else spellings.find_lookalikes(clinic.kits.keys())
   if lookalikes is some(ids) { fail :listed_twice(ids) }
   refuse_slips(clinic)
+  if incubation.find_unlisted_kind(clinic.tables.machines) is some((machine, kind)) {
+    fail :incubation_of_unlisted_kind(machine, kind)
+  }
 }
 
 fn refuse_slips(clinic: Records) fails BadRecord {

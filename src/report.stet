@@ -32,6 +32,8 @@ pub fn describe_bad_record(bad: BadRecord) -> Text {
       "category {category}, cycle {cycle}: {limit_field(measure)} must be above zero"
     :unknown_kit(pack, kit) => "pack {pack}: kit {kit} isn't listed"
     :listed_twice(ids) => "\"{ids.first}\" is listed again as \"{ids.second}\""
+    :incubation_of_unlisted_kind(machine, kind) =>
+      "machine {machine}: {kind} has incubation days, but isn't in its tests"
   }
 }
 
