@@ -6,6 +6,7 @@ import json
 import ./src/cycles
 import ./src/findings
 import ./src/holds
+import ./src/incubation
 import ./src/kits
 import ./src/records
 import ./src/release
@@ -72,6 +73,7 @@ pub type Findings = findings.Findings
 pub type Fault = findings.Fault
 pub type Gap = findings.Gap
 pub type Hold = holds.Hold
+pub type Incubation = incubation.Incubation
 pub type Miss = cycles.Miss
 pub type Measure = cycles.Measure
 pub type Demand = cycles.Demand

@@ -1,6 +1,7 @@
 import ./findings { Findings }
 import ./records { Outcome, Records }
 import ./release
+import ./report
 import ./samples { incubating_records, january, spore }
 
 fn findings_at(now: Moment, clinic: Records) -> Findings {
@@ -40,4 +41,50 @@ test "an incubating test doesn't excuse an overdue one" {
   var clinic = incubating_records()
   clinic.machine_tests += [overdue, spore("07 09:00", :pending)]
   expect findings_at(january("08 08:30"), clinic) == Findings { gaps: [:test_pending(overdue)] }
+}
+
+test "an overdue test is reported as any unread one is" {
+  var clinic = incubating_records()
+  clinic.machine_tests.push(spore("07 12:40", :pending))
+  expect report.render(release.assess(clinic, january("10 00:00"))) == """
+    Instrument packs at 2027-01-10 00:00, Tokyo time
+
+    Released (0)
+
+    Waiting (1)
+      P-101
+        - no result yet for the spore test of machine A at 2027-01-07 12:40
+
+    Due for reprocessing (0)
+
+    Incomplete kits (1)
+      exam
+        - lacks 2 × mirror
+        - pack P-101 isn't released
+
+    Failed machine tests (1)
+      helix test of machine B at 2027-01-08 08:00
+        - holds every load since the pass at 2027-01-07 08:00, until that test passes again
+
+    """
+}
+
+test "the report ends with the unread tests that aren't due, in the order of the records" {
+  var clinic = incubating_records()
+  clinic.tables.machines["A"].incubation_days["helix"] = 30
+  clinic.machine_tests += [
+    spore("05 23:59", :pending),
+    MachineTest { ..spore("07 08:30", :pending), kind: "helix" },
+    spore("06 00:00", :pending),
+    spore("08 08:00", each(Outcome.passed, Outcome.failed)),
+  ]
+  expect report.render(release.assess(clinic, january("08 08:30"))).ends_with("""
+
+    Incubating machine tests (2)
+      helix test of machine A at 2027-01-07 08:30
+        - result due by the end of 2027-02-05
+      spore test of machine A at 2027-01-06 00:00
+        - result due by the end of 2027-01-08
+
+    """)
 }

@@ -129,7 +129,7 @@ data Shelved {
 data Doubt { failure: Check, at: Moment, since: Moment?, until: Moment? = none }
 
 // An unread test whose result isn't due yet.
-data Culture { title: Text, days_left: Int }
+data Culture { title: Text, due: Text, days_left: Int }
 
 data Reader {
   policy: Policy,
@@ -201,7 +201,8 @@ fn Reader.stop(edit self, unread: Check, at: Moment) {
   standing = copy @standing(unread.machine, unread.kind)
   for load in standing.loads { @shelf[load].unread.push(unread.title(at)) }
   if @policy.waits[Int(unread.machine)][Int(unread.kind)] is some(days) {
-    @incubator.push(Culture { title: unread.title(at), days_left: days })
+    due = clock(at + 24h * (days - 1)).first_bytes(10)
+    @incubator.push(Culture { title: unread.title(at), due, days_left: days })
   }
 }
 
@@ -344,6 +345,10 @@ fn Doubt.entry(self) -> Entry {
   Entry { title: @failure.title(@at), details: ["holds every load since {since}, until {until}"] }
 }
 
+fn Culture.entry(self) -> Entry {
+  Entry { title: @title, details: ["result due by the end of {@due}"] }
+}
+
 // The same logbook, as records
 
 fn Item.record(self, load: LoadId) -> Pack {
@@ -468,6 +473,14 @@ fn entries_under(heading: Str, printed: Str) -> List<Entry> {
   entries
 }
 
+// The same, for a section that's left out when it's empty.
+fn entries_if_any(heading: Str, printed: Str) -> List<Entry> {
+  if not printed.contains(heading) { return [] }
+  entries = entries_under(heading, printed)
+  expect not entries.is_empty()
+  entries
+}
+
 fn entries_with(status: Status, verdicts: [Verdict]) -> List<Entry> {
   verdicts.filter(verdict => verdict.status == status).map(verdict => verdict.entry)
 }
@@ -507,5 +520,17 @@ test "the report lists each failed test, with the passes on either side of it" (
   steps = steps_of(lines)
   listed = entries_under("Failed machine tests", print_report(steps, policy, needs, seed))
   expected = read_logbook(steps, policy).doubts.map(doubt => doubt.entry())
+  expect listed.sorted_by(entry => entry.title[..]) == expected.sorted_by(entry => entry.title[..])
+}
+
+test "the report lists the tests that are still in the incubator" (
+  lines: Logbook,
+  policy: Policy,
+  needs: Needs,
+  seed: u64,
+) {
+  steps = steps_of(lines)
+  listed = entries_if_any("Incubating machine tests", print_report(steps, policy, needs, seed))
+  expected = read_logbook(steps, policy).incubator.map(culture => culture.entry())
   expect listed.sorted_by(entry => entry.title[..]) == expected.sorted_by(entry => entry.title[..])
 }

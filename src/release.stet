@@ -2,7 +2,7 @@
 import ./cycles { Measure }
 import ./findings { Findings }
 import ./holds { Doubts, Hold }
-import ./incubation
+import ./incubation { Incubation }
 import ./kits { Shortfall }
 import ./machines
 import ./records { KitId, Load, LoadId, MachineTest, Pack, PackId, Records }
@@ -18,6 +18,7 @@ pub data Assessment {
   holds: List<Hold>,
   packs: Map<PackId, Findings>,
   incomplete_kits: Map<KitId, Shortfall>,
+  incubating: List<Incubation>,
 }
 
 // A mistake that could put a hold on the wrong loads, pass a bad cycle, give one pack two statuses,
@@ -153,12 +154,19 @@ pub fn assess(clinic: Records, now: Moment) -> Assessment fails BadRecord {
     }
   }
 
+  // Just the incubating tests are listed as such, in the order of the records.
+  claim if succeeds {
+    result.incubating.map(listed => listed.run)
+      == clinic.machine_tests.filter(run => incubation.incubates(run, clinic.tables.machines, now))
+  }
+
   refuse_bad_records(clinic, now)
   doubts = holds.find_doubts(clinic.machine_tests, clinic.tables.machines, now)
   var packs = Map<PackId, Findings>()
   for id, pack in clinic.packs { packs[id] = check_pack(pack, clinic, doubts, now) }
   incomplete_kits = kits.find_incomplete(clinic, packs)
-  Assessment { at: now, holds: doubts.failed, packs, incomplete_kits }
+  incubating = incubation.find_incubating(clinic.machine_tests, clinic.tables.machines, now)
+  Assessment { at: now, holds: doubts.failed, packs, incomplete_kits, incubating }
 }
 
 fn refuse_bad_records(clinic: Records, now: Moment) fails BadRecord {

@@ -2,6 +2,7 @@
 import ./cycles { Measure, Miss }
 import ./findings { Fault, Findings, Gap, Status }
 import ./holds { Hold }
+import ./incubation { Incubation }
 import ./kits { Shortfall }
 import ./records { KitId, MachineTest, PackId }
 import ./release { Assessment, BadRecord }
@@ -19,6 +20,10 @@ pub fn render(assessment: Assessment) -> Text {
 
   report += section("Incomplete kits", assessment.incomplete_kits.map(kit_entry))
   report += section("Failed machine tests", assessment.holds.map(hold_entry))
+  if not assessment.incubating.is_empty() {
+    report += section("Incubating machine tests", assessment.incubating.map(incubation_entry))
+  }
+
   report
 }
 
@@ -79,6 +84,10 @@ fn hold_entry(hold: Hold) -> Entry {
     title: describe_test(hold.cause),
     details: ["holds every load since {since}, until {until}"],
   }
+}
+
+fn incubation_entry(listed: Incubation) -> Entry {
+  Entry { title: describe_test(listed.run), details: ["result due by the end of {listed.due}"] }
 }
 
 fn describe_fault(fault: Fault) -> Text {

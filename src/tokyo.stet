@@ -15,6 +15,11 @@ pub spec fn day_of(at: Moment) -> Int { (at.seconds() - 15 * 3600).floor_div(24 
 
 fn day_number(at: Moment) -> Int { (at.seconds() + utc_offset.seconds()).floor_div(86_400) }
 
+// The last of so many days, counting the one that `start` is in.
+pub fn last_day(start: Moment, days: Int) -> time.Date {
+  time.date(start + utc_offset + 24h * (days - 1))
+}
+
 // The time on the clinic's clock, such as 2027-01-08 08:30.
 pub fn format(at: Moment) -> Text {
   local = at + utc_offset
@@ -30,6 +35,8 @@ pub fn format_exactly(at: Moment) -> Text {
   "{format(at)}:{seconds.without_trailing_zeros()}"
 }
 
+expect "{last_day(Moment.epoch() + 15h - 1us, 1)}" == "1970-01-01"
+expect "{last_day(Moment.epoch() + 15h, 31)}" == "1970-02-01"
 expect format(Moment.epoch() + 15h + 5m) == "1970-01-02 00:05"
 expect format_exactly(Moment.epoch() + 10m) == "1970-01-01 09:10"
 expect format_exactly(Moment.epoch() + 10s) == "1970-01-01 09:00:10"
