@@ -24,6 +24,7 @@ pub type Gap =
   | load_unfinished(Moment)
   | unknown_machine(MachineId)
   | no_current_test(TestKind)
+  | no_test_in_load(TestKind)
   | test_pending(MachineTest)
   | unknown_instrument(InstrumentName)
   | no_reading(Measure)

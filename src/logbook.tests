@@ -55,7 +55,10 @@ data Line { event: Event, is_tied: Bool }
 
 // How long each kind of test takes to read on each machine, if its result isn't due at once.
 type Wait = Int where 1 <= it <= 4
-data Policy { waits: [[Wait?; 2]; 2] }
+
+// A handpiece needs each of `load_tests` to pass in its own load.
+data Policy { waits: [[Wait?; 2]; 2], load_tests: Kinds }
+type Kinds = List<Kind> where it.size <= 3
 
 // A line takes at most a minute, so that a day's lines never run past midnight.
 type Logbook = List<Line> where it.size <= 500
@@ -123,6 +126,7 @@ data Shelved {
   failures: List<Text> = [],
   unread: List<Text> = [],
   untested: List<Kind> = [],
+  passed_inside: List<Kind> = [],
 }
 
 // How far a failed test casts doubt, as far as the reader has got.
@@ -208,7 +212,11 @@ fn Reader.stop(edit self, unread: Check, at: Moment) {
 
 fn Reader.pass(edit self, check: Check, index: Int, at: Moment) {
   loads = @running(check.machine, index)
-  for load in loads { @shelf[load].untested.retain(kind => kind != check.kind) }
+  for load in loads {
+    @shelf[load].untested.retain(kind => kind != check.kind)
+    @shelf[load].passed_inside.push(check.kind)
+  }
+
   @standings[(check.machine, check.kind)] = Standing {
     days_left: check.kind.days,
     last_pass: at,
@@ -244,9 +252,15 @@ fn Shelved.faults(self, item: Item) -> List<Text> {
   faults
 }
 
-fn Shelved.gaps(self, item: Item, steps: [Step]) -> List<Text> {
+fn Shelved.gaps(self, item: Item, steps: [Step], policy: Policy) -> List<Text> {
   var gaps = @unread.map(title => "no result yet for the {title}")
   gaps += @untested.map(kind => "no passing {kind.name} test covers the load")
+  for kind in Kind.all {
+    if item.has_handpiece() and policy.load_tests.has(kind) and not @passed_inside.has(kind) {
+      gaps.push("no passing {kind.name} test ran in the load")
+    }
+  }
+
   if @last_step >= steps.size {
     gaps.push("the load doesn't finish until {clock(time_of(@last_step, steps))}")
   }
@@ -299,7 +313,7 @@ fn Reader.verdicts(self, steps: [Step]) -> List<Verdict> {
   for load in @shelf {
     for item in load.batch.items {
       faults = load.faults(item)
-      details = (faults + load.gaps(item, steps)).sorted()
+      details = (faults + load.gaps(item, steps, @policy)).sorted()
       status: Status = if not faults.is_empty() {
         :reprocess
       } else if details.is_empty() {
@@ -403,6 +417,7 @@ fn Check.record(self, at: Moment) -> MachineTest {
 
 fn write_records(steps: [Step], policy: Policy, needs: Needs, seed: u64) -> Text {
   var clinic = Records { tables: quick_tables() }
+  clinic.tables.categories["hollow"].load_tests = policy.load_tests.map(kind => TestKind(kind.name))
   for machine in Sterilizer.all {
     var entry = Machine { tests: Map.of_pairs([("helix", 1), ("spore", 3)]) }
     for kind in Kind.all {

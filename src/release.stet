@@ -4,6 +4,7 @@ import ./findings { Findings }
 import ./holds { Doubts, Hold }
 import ./incubation { Incubation }
 import ./kits { Shortfall }
+import ./load_tests
 import ./machines
 import ./records { KitId, Load, LoadId, MachineTest, Pack, PackId, Records }
 import ./slips
@@ -51,6 +52,7 @@ pub spec fn is_good_load(load: Load, pack: Pack, clinic: Records, now: Moment) -
     and (every instrument, _ in pack.contents { cycles.is_suited(instrument, load, clinic.tables) })
     and wrappings.is_well_wrapped(pack, load, clinic.tables, now)
     and machines.is_tested(load, clinic.tables.machines, clinic.machine_tests)
+    and load_tests.has_load_tests(pack, load, clinic.tables, clinic.machine_tests)
     and not holds.awaits_result(load, clinic.machine_tests, clinic.tables.machines, now)
     and not holds.is_held(load, clinic.machine_tests)
 }
@@ -234,6 +236,7 @@ fn check_load(load: Load, pack: Pack, clinic: Records, doubts: Doubts, now: Mome
   claim result.has_fault() == is_bad_load(load, pack, clinic, now)
 
   var found = machines.check_machine(load, clinic.tables.machines, clinic.machine_tests, doubts)
+  found.add(load_tests.check_load_tests(pack, load, clinic.tables, clinic.machine_tests))
   if load.finished > now { found.gaps.push(:load_unfinished(load.finished)) }
   found.add(cycles.check_cycle(pack.contents.keys(), load, clinic.tables))
   found.add(wrappings.check_wrapping(pack, load, clinic.tables, now))

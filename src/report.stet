@@ -110,6 +110,7 @@ fn describe_gap(gap: Gap) -> Text {
     :load_unfinished(finish) => "the load doesn't finish until {tokyo.format(finish)}"
     :unknown_machine(machine) => "machine {machine} isn't in the tables"
     :no_current_test(kind) => "no passing {kind} test covers the load"
+    :no_test_in_load(kind) => "no passing {kind} test ran in the load"
     :test_pending(run) => "no result yet for the {describe_test(run)}"
     :unknown_instrument(instrument) => "{instrument} or its category isn't in the tables"
     :no_reading(measure) => "the load has no reading of its {label(measure)}"

@@ -46,6 +46,7 @@ test describe_gap {
   :load_unfinished(january("05 09:45"))      => "the load doesn't finish until 2027-01-05 09:45"
   :unknown_machine("C")                      => "machine C isn't in the tables"
   :no_current_test("spore")                  => "no passing spore test covers the load"
+  :no_test_in_load("spore")                  => "no passing spore test ran in the load"
   :test_pending(helix("06 08:00", :pending)) => "no result yet for the helix test of machine A at 2027-01-06 08:00"
   :unknown_instrument("laser")               => "laser or its category isn't in the tables"
   :no_reading(:pressure)                     => "the load has no reading of its lowest pressure"

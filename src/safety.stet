@@ -3,6 +3,7 @@ import ./holds
 import ./incubation { incubates }
 import ./records { Load, MachineTest, Pack, Records }
 import ./release { has_bad_record, is_fit_for_use, is_spoiled }
+import ./tables { InstrumentName, TestKind }
 
 // If the records of some passes are lost, or more failed or unread tests come to light, no pack is
 // released that wasn't before.
@@ -71,6 +72,28 @@ pub proof fn no_test_incubates_forever(
   require clinic.machine_tests.has(unread) and unread.outcome == :pending
   require holds.bears_on(unread, load, clinic.machine_tests)
   require now.seconds() - unread.at.seconds() >= 30 * 24 * 3600
+
+  claim not is_fit_for_use(pack, clinic, now)
+}
+
+// Whatever else has passed, and however long its test may incubate, an implant isn't released while
+// no test of that kind has been read since its load started.
+pub proof fn implants_wait_for_results(
+  pack: Pack,
+  load: Load,
+  implant: InstrumentName,
+  kind: TestKind,
+  clinic: Records,
+  now: Moment,
+) {
+  require pack.load is some(id) and clinic.loads.get(id) == load
+  require pack.contents.has(implant)
+  require clinic.tables.category_of(implant) is some(category) and category.load_tests.has(kind)
+  require every run in clinic.machine_tests {
+    if run.machine == load.machine and run.kind == kind and run.at >= load.started {
+      run.outcome == :pending
+    }
+  }
 
   claim not is_fit_for_use(pack, clinic, now)
 }

@@ -93,9 +93,13 @@ pub fn good_records() -> Records {
 }
 
 // The example with just P-101 and its kit, where machine A's spore test takes three days to read.
+// A screw is an implant, which needs that test to pass in its own load.
 pub fn incubating_records() -> Records {
   source = morning.replace(`"spore": 7 }`, `"spore": 7 }, "incubation_days": { "spore": 3 }`)
   var clinic = records.from_json(source)
+  solid = copy clinic.tables.categories["solid"]
+  clinic.tables.categories["implant"] = Category { ..solid, load_tests: ["spore"] }
+  clinic.tables.instruments["screw"] = Instrument { category: "implant" }
   clinic.packs.retain((id, _) => id == "P-101")
   clinic.kits.retain((id, _) => id == "exam")
   clinic

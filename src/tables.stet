@@ -37,9 +37,13 @@ pub data Machine {
 pub data Instrument { category: CategoryName }
 
 // What a group of instruments demands. A cycle that isn't listed doesn't suit them, and their pack
-// needs each kind of indicator strip in `strips`.
-pub data Category { cycles: Map<CycleName, CycleLimits>, strips: List<StripKind> }
-  where not strips.is_empty(), "needs a kind of strip"
+// needs each kind of indicator strip in `strips`. Each kind of machine test in `load_tests` has to
+// pass in the pack's own load.
+pub data Category {
+  cycles: Map<CycleName, CycleLimits>,
+  strips: List<StripKind>,
+  load_tests: List<TestKind> = [],
+} where not strips.is_empty(), "needs a kind of strip"
 
 // `cycles` are the ones that the wrapping suits.
 pub data Wrapping { cycles: List<CycleName>, shelf_days: Days }
