@@ -13,6 +13,7 @@ import ./src/release
 import ./src/report
 import ./src/spellings
 import ./src/tables
+import ./src/visits
 
 // Reads records from JSON, and refuses a repeated or misspelled field.
 pub fn from_json(source: [u8]) -> Records fails json.Error { records.from_json(source) }
@@ -47,6 +48,7 @@ pub type Readings = records.Readings
 pub type Pack = records.Pack
 pub type Strip = records.Strip
 pub type Kit = records.Kit
+pub type Use = records.Use
 pub type Outcome = records.Outcome
 pub type Condition = records.Condition
 
@@ -55,6 +57,7 @@ pub type MachineId = tables.MachineId
 pub type LoadId = records.LoadId
 pub type PackId = records.PackId
 pub type KitId = records.KitId
+pub type VisitId = records.VisitId
 pub type TestKind = tables.TestKind
 pub type StripKind = tables.StripKind
 pub type InstrumentName = tables.InstrumentName
@@ -79,4 +82,5 @@ pub type Measure = cycles.Measure
 pub type Demand = cycles.Demand
 pub type Shortfall = kits.Shortfall
 pub type BadRecord = release.BadRecord
+pub type UseMistake = visits.UseMistake
 pub type Lookalikes = spellings.Lookalikes

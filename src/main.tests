@@ -183,3 +183,18 @@ test "incubation days for a kind that only another machine lists are refused" wi
       == refused(1, "machine B: spore has incubation days, but isn't in its tests")
   })
 }
+
+fn with_use(fields: Str) -> Text {
+  morning.replace(`"kits": {`, `"uses": [{ ` + fields + ` }], "kits": {`)
+}
+
+test "a use that can't be traced is refused, with its visit and its pack" with scenarios {
+  lost = `"visit": "V-10", "pack": "P-090", "load": "B-71", "at": "2027-01-07T18:30:00+09:00"`
+  wide = `"visit": "V-11", "pack": "Ｐ－１０１", "load": "A-41", "at": "2027-01-07T15:00:00+09:00"`
+  with_tool(() => {
+    expect run_command(at_opening, input: with_use(lost))
+      == refused(1, "pack P-090 on visit V-10: load B-71 has no record")
+    expect run_command(at_opening, input: with_use(wide))
+      == refused(1, `pack Ｐ－１０１ on visit V-11: "Ｐ－１０１" is spelled "P-101" in the packs`)
+  })
+}

@@ -4,7 +4,7 @@ import ./cycles { Measure }
 import ./findings { Findings, Gap }
 import ./records { PackId }
 import ./release
-import ./samples { good_records, january, morning }
+import ./samples { good_records, january, morning, use_of }
 
 // The fields of the staff's records, with paths such as packs.P1.strips.0.outcome. It leaves out
 // the tables, which aren't evidence, and the instruments in `contents`: a pack that lists fewer is
@@ -115,17 +115,24 @@ test "a field with no safe default can't be left out" {
   expect records.from_json(leave_out(path, morning)) fails json.Error { cause: :missing, .. }
 }
 
+test "a use has to give its visit, pack, load and time" {
+  uses = [use_of("V-1", "P1", "L1", "05 10:00")]
+  source = json.encode(records.Records { ..good_records(), uses })
+  path = each("uses.0.visit", "uses.0.pack", "uses.0.load", "uses.0.at")
+  expect records.from_json(leave_out(path, source)) fails json.Error { cause: :missing, .. }
+}
+
 test "a limit that the tables leave out asks for no reading" {
   limits = records.from_json(morning).tables.categories["solid"].cycles["B134"]
   expect limits.min_kpa is none and limits.min_drying_seconds is none
 }
 
 // The fields are found in the JSON, so one that's added later is tried too.
-test "a good pack needs every field of its records, but no list of kits" {
+test "a good pack needs every field of its records, but no list of kits or uses" {
   source = json.encode(good_records())
   spare = evidence_fields(source)
     .filter(path => not released_by(leave_out(path, source), january("08 08:00")).is_empty())
-  expect spare == ["kits"]
+  expect spare == ["kits", "uses"]
 }
 
 test "no field of the example, left out or null, releases another pack" {

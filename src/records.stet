@@ -1,4 +1,4 @@
-// What the staff record: machine tests, loads, packs and kits.
+// What the staff record: machine tests, loads, packs, kits and uses.
 import json { Json }
 import ./names { Name }
 import ./tables {
@@ -8,6 +8,7 @@ import ./tables {
 pub type PackId = Name<Pack>
 pub type LoadId = Name<Load>
 pub type KitId = Name<Kit>
+pub type VisitId = Name<Use>
 pub type Count = Int where it >= 1
 
 pub data Records {
@@ -16,6 +17,7 @@ pub data Records {
   loads: Map<LoadId, Load> = Map(),
   packs: Map<PackId, Pack> = Map(),
   kits: Map<KitId, Kit> = Map(),
+  uses: List<Use> = [],
 }
 
 pub Records is Json
@@ -44,6 +46,10 @@ pub data Strip { kind: StripKind, outcome: Outcome = :pending }
 
 // A treatment kit. A pack names the kit that it's set aside for, so it can't count toward two.
 pub data Kit { needs: Map<InstrumentName, Count> }
+
+// A pack that was used on a patient. It gives its own `load`, since the pack may have been
+// sterilized again since, or left the records.
+pub data Use { visit: VisitId, pack: PackId, load: LoadId, at: Moment }
 
 // One run of a sterilizer. `finished` is when drying ended.
 pub data Load {

@@ -6,11 +6,12 @@ import ./incubation { Incubation }
 import ./kits { Shortfall }
 import ./load_tests
 import ./machines
-import ./records { KitId, Load, LoadId, MachineTest, Pack, PackId, Records }
+import ./records { KitId, Load, LoadId, MachineTest, Pack, PackId, Records, Use }
 import ./slips
 import ./spellings { Lookalikes }
 import ./strips
 import ./tables { CategoryName, CycleName, MachineId, TestKind }
+import ./visits { UseMistake }
 import ./wrappings
 
 // Each is in the order of the records. Ask a pack's findings for its `status()`.
@@ -23,7 +24,7 @@ pub data Assessment {
 }
 
 // A mistake that could put a hold on the wrong loads, pass a bad cycle, give one pack two statuses,
-// or leave an incomplete kit out of the answer.
+// release a used pack, or leave an incomplete kit or a visit out of the answer.
 pub type BadRecord =
   | test_on_unknown_machine(MachineTest)
   | test_in_future(MachineTest)
@@ -33,6 +34,7 @@ pub type BadRecord =
   | unknown_kit(PackId, KitId)
   | listed_twice(Lookalikes)
   | incubation_of_unlisted_kind(MachineId, TestKind)
+  | bad_use(Use, UseMistake)
 
 // The whole chain of evidence for one pack.
 pub spec fn is_fit_for_use(pack: Pack, clinic: Records, now: Moment) -> Bool {
@@ -90,6 +92,7 @@ pub spec fn has_bad_record(clinic: Records, now: Moment) -> Bool {
     or spellings.has_lookalikes(clinic.kits.keys())
     or has_slip(clinic)
     or incubation.has_unlisted_kind(clinic.tables.machines)
+    or visits.has_bad_use(clinic, now)
 }
 
 spec fn has_slip(clinic: Records) -> Bool {
@@ -192,6 +195,8 @@ fn refuse_bad_records(clinic: Records, now: Moment) fails BadRecord {
   if incubation.find_unlisted_kind(clinic.tables.machines) is some((machine, kind)) {
     fail :incubation_of_unlisted_kind(machine, kind)
   }
+
+  if visits.find_bad_use(clinic, now) is some((use, mistake)) { fail :bad_use(use, mistake) }
 }
 
 fn refuse_slips(clinic: Records) fails BadRecord {

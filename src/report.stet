@@ -4,10 +4,11 @@ import ./findings { Fault, Findings, Gap, Status }
 import ./holds { Hold }
 import ./incubation { Incubation }
 import ./kits { Shortfall }
-import ./records { KitId, MachineTest, PackId }
+import ./records { KitId, MachineTest, PackId, Use }
 import ./release { Assessment, BadRecord }
 import ./tables { Amount }
 import ./tokyo
+import ./visits { UseMistake }
 
 data Entry { title: Text, details: List<Text> }
 
@@ -39,6 +40,21 @@ pub fn describe_bad_record(bad: BadRecord) -> Text {
     :listed_twice(ids) => "\"{ids.first}\" is listed again as \"{ids.second}\""
     :incubation_of_unlisted_kind(machine, kind) =>
       "machine {machine}: {kind} has incubation days, but isn't in its tests"
+    :bad_use(use, mistake) =>
+      "pack {use.pack} on visit {use.visit}: {describe_use_mistake(use, mistake)}"
+  }
+}
+
+fn describe_use_mistake(use: Use, mistake: UseMistake) -> Text {
+  dated = "it's dated {tokyo.format_exactly(use.at)}"
+  match mistake {
+    :unknown_load => "load {use.load} has no record"
+    :unknown_machine(machine) =>
+      "load {use.load} ran in machine {machine}, which isn't in the tables"
+    :before_load_finished(finish) =>
+      "{dated}, but load {use.load} didn't finish until {tokyo.format_exactly(finish)}"
+    :in_future => "{dated}, which is after the time of this report"
+    :pack_misspelled(listed) => "\"{use.pack}\" is spelled \"{listed}\" in the packs"
   }
 }
 

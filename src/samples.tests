@@ -1,6 +1,8 @@
 // Records for the tests to start from.
 import time
-import ./records { Load, MachineTest, Outcome, Pack, Readings, Records, Strip }
+import ./records {
+  Load, LoadId, MachineTest, Outcome, Pack, PackId, Readings, Records, Strip, Use, VisitId,
+}
 import ./tables { Category, CycleLimits, Instrument, Machine, Tables, Wrapping }
 
 pub const morning: Str = embed "../examples/morning.json"
@@ -49,6 +51,10 @@ pub fn helix(at: Str, outcome: Outcome) -> MachineTest {
 
 pub fn spore(at: Str, outcome: Outcome) -> MachineTest {
   MachineTest { ..helix(at, outcome), kind: "spore" }
+}
+
+pub fn use_of(visit: VisitId, pack: PackId, load: LoadId, at: Str) -> Use {
+  Use { visit, pack, load, at: january(at) }
 }
 
 // A handpiece demands more than a mirror in every way but one: it can stand more heat.

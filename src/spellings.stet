@@ -15,8 +15,8 @@ pub fn find_lookalikes<T>(ids: [Name<T>]) -> Lookalikes? {
   claim (result is not none) == has_lookalikes(ids)
 
   var seen = Map<Text, Name<T>>()
-  for index, id in ids {
-    invariant every done in ids[..index] { seen.get(as_read(done)) == done }
+  for row, id in ids {
+    invariant every done in ids[..row] { seen.get(as_read(done)) == done }
     invariant every key, done in seen { ids.has(done) and as_read(done) == key }
 
     first = seen.get_or_insert(as_read(id), id)
@@ -24,6 +24,27 @@ pub fn find_lookalikes<T>(ids: [Name<T>]) -> Lookalikes? {
   }
 
   none
+}
+
+// One of `ids` reads the same as `id`, but is spelled differently.
+pub spec fn is_misspelled<T>(id: Name<T>, ids: [Name<T>]) -> Bool {
+  opaque
+  any other in ids { other != id and as_read(other) == as_read(id) }
+}
+
+// Some ids, by how they read.
+pub type Index<T> { groups: Map<Text, List<Name<T>>> }
+
+pub fn index<T>(ids: [Name<T>]) -> Index<T> {
+  claim every id: Name<T> {
+    (result.other_spelling(id) is not none) == is_misspelled(id, ids)
+  }
+
+  Index { groups: ids.group_by(id => as_read(id)) }
+}
+
+pub fn Index.other_spelling(self, id: Name<T>) -> Name<T>? {
+  (try @groups.get(as_read(id))).first_where(other => other != id)
 }
 
 // Leaves out width, spare spaces, invisible characters, the choice of dash, and whether an accent

@@ -2,7 +2,7 @@
 import unicode
 import ./records { Kit, KitId, LoadId, PackId, Records }
 import ./release
-import ./samples { good_pack, good_records, january, load_at }
+import ./samples { good_pack, good_records, january, load_at, use_of }
 import ./tables { MachineId }
 
 type Thing = machine | load | pack | kit
@@ -79,4 +79,17 @@ test "ids that read differently are accepted, however they're typed" (
     "ハック P-11",
   ]
   expect is_accepted(thing, [typed("パック P-11", one)] + ids.map(id => typed(id, other)))
+}
+
+test "a use has to spell its pack's id as the packs do" (one: Slips, other: Slips) {
+  listed = PackId(typed("パック P-11", one))
+  used = PackId(typed("パック P-11", other))
+  var clinic = good_records()
+  clinic.packs[listed] = good_pack()
+  clinic.uses = [use_of("V-1", used, "L1", "05 10:00")]
+  if used == listed {
+    expect release.assess(clinic, january("08 08:00")) succeeds
+  } else {
+    expect release.assess(clinic, january("08 08:00")) fails :bad_use(_, :pack_misspelled(_))
+  }
 }
