@@ -1,7 +1,7 @@
 // What a check can find against a pack, and the status that follows from it.
 import ./cycles { Measure, Miss }
 import ./holds { Hold }
-import ./records { Condition, LoadId, MachineTest }
+import ./records { Condition, LoadId, MachineTest, Use }
 import ./tables { CycleName, Days, InstrumentName, MachineId, StripKind, TestKind, WrappingName }
 
 pub type Status = released | waiting | reprocess
@@ -15,6 +15,7 @@ pub type Fault =
   | wrapping_damaged(Condition)
   | wrapping_unsuited(CycleName, WrappingName)
   | expired(sterilized: Moment, shelf_days: Days)
+  | used(Use)
 
 // Evidence that's missing, and may still be supplied.
 pub type Gap =

@@ -5,7 +5,9 @@ import json
 import random
 import time
 import ./findings { Status }
-import ./records { Kit, KitId, Load, LoadId, MachineTest, Outcome, Pack, PackId, Readings, Records }
+import ./records {
+  Kit, KitId, Load, LoadId, MachineTest, Outcome, Pack, PackId, Readings, Records, Use, VisitId,
+}
 import ./release
 import ./report
 import ./samples { clinic_tables, good_pack, good_readings, january }
@@ -50,14 +52,21 @@ data Check { machine: Sterilizer, kind: Kind, outcome: Outcome }
 
 type Event = next_day | all_tests_pass(Sterilizer) | one_test(Check) | load(Batch)
 
+// A pack is opened for a visit. It may be any pack, even a later one or one that's never listed.
+// `load` picks among the loads that have finished, and the records list the uses by `rank`.
+type Few = Int where 0 <= it <= 3
+type Several = Int where 0 <= it <= 11
+data Opening { visit: Few, pack: Several, load: Several, rank: Few }
+
 // A tied line has the same time as the one above it.
-data Line { event: Event, is_tied: Bool }
+data Line { event: Event, is_tied: Bool, opening: Opening? }
 
 // How long each kind of test takes to read on each machine, if its result isn't due at once.
 type Wait = Int where 1 <= it <= 4
 
-// A handpiece needs each of `load_tests` to pass in its own load.
-data Policy { waits: [[Wait?; 2]; 2], load_tests: Kinds }
+// A handpiece needs each of `load_tests` to pass in its own load. Some clinics record no uses,
+// which leaves more packs to be released.
+data Policy { waits: [[Wait?; 2]; 2], load_tests: Kinds, records_uses: Bool }
 type Kinds = List<Kind> where it.size <= 3
 
 // A line takes at most a minute, so that a day's lines never run past midnight.
@@ -69,6 +78,7 @@ data Step {
   is_new_day: Bool = false,
   checks: List<Check> = [],
   batches: List<Batch> = [],
+  openings: List<Opening> = [],
 }
 
 // The last step is empty, and is when the report is made.
@@ -89,6 +99,8 @@ fn steps_of(lines: Logbook) -> List<Step> {
       :one_test(check) => step.checks.push(check)
       :load(batch) => step.batches.push(batch)
     }
+
+    if line.opening is some(opening) { step.openings.push(opening) }
   }
 
   steps + [step, Step { at: step.at + 1m }]
@@ -97,6 +109,34 @@ fn steps_of(lines: Logbook) -> List<Step> {
 // A load that outlasts the logbook ends a minute after the report.
 fn time_of(index: Int, steps: [Step]) -> Moment {
   steps.get(index)?.at else (steps[steps.size - 1].at + 1m)
+}
+
+// Packs and loads are numbered in order.
+data Usage { visit: Few, pack: Int, load: Int, step: Int, at: Moment, rank: Few }
+
+// The uses, in the order of the records. Nothing is used until some load has finished.
+fn usages_in(steps: [Step], policy: Policy) -> List<Usage> {
+  if not policy.records_uses { return [] }
+  var usages = List<Usage>(), last_steps = List<Int>()
+  for index, step in steps {
+    last_steps += step.batches.map(batch => index + batch.lasts)
+    finished =
+      List.filled_by(last_steps.size, load => Int(load)).filter(load => last_steps[load] <= index)
+    if finished.is_empty() { continue }
+    for opening in step.openings {
+      load = finished[finished.size - 1 - opening.load % finished.size]
+      usages.push(Usage {
+        visit: opening.visit,
+        pack: opening.pack,
+        load,
+        step: index,
+        at: step.at,
+        rank: opening.rank,
+      })
+    }
+  }
+
+  usages.sorted_by(usage => usage.rank)
 }
 
 // The model
@@ -121,6 +161,7 @@ data Standing {
 data Shelved {
   batch: Batch,
   started: Moment,
+  first_step: Int,
   last_step: Int,
   age_in_days: Int = 0,
   failures: List<Text> = [],
@@ -154,7 +195,7 @@ fn Reader.read_step(edit self, index: Int, step: Step) {
   }
 
   for batch in step.batches {
-    @start(Shelved { batch, started: step.at, last_step: index + batch.lasts })
+    @start(Shelved { batch, started: step.at, first_step: index, last_step: index + batch.lasts })
   }
 
   doubts =
@@ -309,10 +350,13 @@ fn read_logbook(steps: [Step], policy: Policy) -> Reader {
 
 // The packs are numbered in order.
 fn Reader.verdicts(self, steps: [Step]) -> List<Verdict> {
+  usages = usages_in(steps, @policy)
   var verdicts = List<Verdict>()
   for load in @shelf {
     for item in load.batch.items {
-      faults = load.faults(item)
+      spent = usages.filter(usage => usage.pack == verdicts.size and usage.step >= load.first_step)
+      faults =
+        load.faults(item) + spent.map(usage => "used on visit V{usage.visit} at {clock(usage.at)}")
       details = (faults + load.gaps(item, steps, @policy)).sorted()
       status: Status = if not faults.is_empty() {
         :reprocess
@@ -415,6 +459,10 @@ fn Check.record(self, at: Moment) -> MachineTest {
   }
 }
 
+fn Usage.record(self) -> Use {
+  Use { visit: VisitId("V{@visit}"), pack: PackId("{@pack}"), load: LoadId("L{@load}"), at: @at }
+}
+
 fn write_records(steps: [Step], policy: Policy, needs: Needs, seed: u64) -> Text {
   var clinic = Records { tables: quick_tables() }
   clinic.tables.categories["hollow"].load_tests = policy.load_tests.map(kind => TestKind(kind.name))
@@ -450,6 +498,7 @@ fn write_records(steps: [Step], policy: Policy, needs: Needs, seed: u64) -> Text
     }
   }
 
+  clinic.uses = usages_in(steps, policy).map(usage => usage.record())
   shuffle(edit clinic.machine_tests, seed)
   json.encode(clinic)
 }

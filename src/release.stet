@@ -37,15 +37,16 @@ pub type BadRecord =
   | bad_use(Use, UseMistake)
 
 // The whole chain of evidence for one pack.
-pub spec fn is_fit_for_use(pack: Pack, clinic: Records, now: Moment) -> Bool {
+pub spec fn is_fit_for_use(id: PackId, pack: Pack, clinic: Records, now: Moment) -> Bool {
   opaque
   not pack.contents.is_empty()
     and pack.condition == :intact
     and pack.strips.all(strip => strip.outcome == :passed)
     and strips.has_needed_strips(pack, clinic.tables)
-    and pack.load is some(id)
-    and clinic.loads.get(id) is some(load)
+    and pack.load is some(load_id)
+    and clinic.loads.get(load_id) is some(load)
     and is_good_load(load, pack, clinic, now)
+    and not visits.is_used_since(load, id, clinic.uses)
 }
 
 pub spec fn is_good_load(load: Load, pack: Pack, clinic: Records, now: Moment) -> Bool {
@@ -60,13 +61,13 @@ pub spec fn is_good_load(load: Load, pack: Pack, clinic: Records, now: Moment) -
 }
 
 // Something on record counts against the pack. Evidence that's only missing never does.
-pub spec fn is_spoiled(pack: Pack, clinic: Records, now: Moment) -> Bool {
+pub spec fn is_spoiled(id: PackId, pack: Pack, clinic: Records, now: Moment) -> Bool {
   opaque
   pack.condition is :torn | :wet | :opened
     or pack.strips.any(strip => strip.outcome == :failed)
-    or (pack.load is some(id)
-      and clinic.loads.get(id) is some(load)
-      and is_bad_load(load, pack, clinic, now))
+    or (pack.load is some(load_id)
+      and clinic.loads.get(load_id) is some(load)
+      and (is_bad_load(load, pack, clinic, now) or visits.is_used_since(load, id, clinic.uses)))
 }
 
 pub spec fn is_bad_load(load: Load, pack: Pack, clinic: Records, now: Moment) -> Bool {
@@ -114,7 +115,7 @@ pub fn assess(clinic: Records, now: Moment) -> Assessment fails BadRecord {
   claim if succeeds {
     every id, pack in clinic.packs {
       result.packs.get(id) is some(found)
-        and (found.status() == :released) == is_fit_for_use(pack, clinic, now)
+        and (found.status() == :released) == is_fit_for_use(id, pack, clinic, now)
         and if is_in_held_load(pack, clinic) { found.status() == :reprocess }
     }
   }
@@ -124,9 +125,9 @@ pub fn assess(clinic: Records, now: Moment) -> Assessment fails BadRecord {
   claim if succeeds {
     every id, pack in clinic.packs {
       result.packs.get(id) is some(found)
-        and (found.status() == :reprocess) == is_spoiled(pack, clinic, now)
+        and (found.status() == :reprocess) == is_spoiled(id, pack, clinic, now)
         and (found.status() == :waiting)
-          == not (is_spoiled(pack, clinic, now) or is_fit_for_use(pack, clinic, now))
+          == not (is_spoiled(id, pack, clinic, now) or is_fit_for_use(id, pack, clinic, now))
     }
   }
 
@@ -167,8 +168,12 @@ pub fn assess(clinic: Records, now: Moment) -> Assessment fails BadRecord {
 
   refuse_bad_records(clinic, now)
   doubts = holds.find_doubts(clinic.machine_tests, clinic.tables.machines, now)
+  uses_by_pack = visits.group_by_pack(clinic.uses)
   var packs = Map<PackId, Findings>()
-  for id, pack in clinic.packs { packs[id] = check_pack(pack, clinic, doubts, now) }
+  for id, pack in clinic.packs {
+    packs[id] = check_pack(id, pack, clinic, doubts, uses_by_pack, now)
+  }
+
   incomplete_kits = kits.find_incomplete(clinic, packs)
   incubating = incubation.find_incubating(clinic.machine_tests, clinic.tables.machines, now)
   Assessment { at: now, holds: doubts.failed, packs, incomplete_kits, incubating }
@@ -215,10 +220,18 @@ fn refuse_slips(clinic: Records) fails BadRecord {
   }
 }
 
-fn check_pack(pack: Pack, clinic: Records, doubts: Doubts, now: Moment) -> Findings {
+fn check_pack(
+  id: PackId,
+  pack: Pack,
+  clinic: Records,
+  doubts: Doubts,
+  uses_by_pack: Map<PackId, List<Use>>,
+  now: Moment,
+) -> Findings {
+  proved require visits.are_by_pack(uses_by_pack, clinic.uses)
   proved require holds.are_doubts_of(doubts, clinic.machine_tests, clinic.tables.machines, now)
-  claim result.is_clear() == is_fit_for_use(pack, clinic, now)
-  claim result.has_fault() == is_spoiled(pack, clinic, now)
+  claim result.is_clear() == is_fit_for_use(id, pack, clinic, now)
+  claim result.has_fault() == is_spoiled(id, pack, clinic, now)
   claim if is_in_held_load(pack, clinic) { result.has_fault() }
 
   var found = wrappings.check_condition(pack.condition)
@@ -226,9 +239,12 @@ fn check_pack(pack: Pack, clinic: Records, doubts: Doubts, now: Moment) -> Findi
   if pack.contents.is_empty() { found.gaps.push(:no_contents) }
   match pack.load {
     none => found.gaps.push(:no_load)
-    some(id) => match clinic.loads.get(id) {
-      none => found.gaps.push(:unknown_load(id))
-      some(load) => found.add(check_load(load, pack, clinic, doubts, now))
+    some(load_id) => match clinic.loads.get(load_id) {
+      none => found.gaps.push(:unknown_load(load_id))
+      some(load) => {
+        found.add(check_load(load, pack, clinic, doubts, now))
+        found.add(visits.check_uses(load, id, uses_by_pack))
+      }
     }
   }
 

@@ -115,6 +115,7 @@ fn describe_fault(fault: Fault) -> Text {
     :wrapping_damaged(condition) => "the wrapping is {condition.name}"
     :wrapping_unsuited(cycle, wrapping) => "cycle {cycle} isn't accepted for wrapping {wrapping}"
     :expired(sterilized, shelf_days) => "expired: sterilized at {tokyo.format(sterilized)}, and keeps for {shelf_days.with_noun("day", "days")}"
+    :used(use) => "used on visit {use.visit} at {tokyo.format(use.at)}"
   }
 }
 

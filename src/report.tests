@@ -1,5 +1,5 @@
 import ./cycles { Demand }
-import ./samples { helix, january, morning, morning_report }
+import ./samples { helix, january, morning, morning_report, use_of }
 
 test "the example's report" {
   expect render(release.assess(records.from_json(morning), january("08 08:30"))) == morning_report
@@ -15,15 +15,16 @@ test "a hold with no pass before it, that has ended" {
 fn hold_of(cause: MachineTest) -> Hold { Hold { cause, last_pass: none, next_pass: none } }
 
 test describe_fault {
-  :held(hold_of(helix("06 08:00", :failed))) => "held by the failed helix test of machine A at 2027-01-06 08:00"
-  :cycle_unsuited("N134", "handpiece")       => "cycle N134 isn't accepted for handpiece"
-  :strip_failed("type 5")                    => "the type 5 strip failed"
-  :wrapping_damaged(:torn)                   => "the wrapping is torn"
-  :wrapping_damaged(:wet)                    => "the wrapping is wet"
-  :wrapping_damaged(:opened)                 => "the wrapping is opened"
-  :wrapping_unsuited("N134", "pouch")        => "cycle N134 isn't accepted for wrapping pouch"
-  :expired(january("05 08:30"), 1)           => "expired: sterilized at 2027-01-05 08:30, and keeps for 1 day"
-  :expired(january("05 08:30"), 14)          => "expired: sterilized at 2027-01-05 08:30, and keeps for 14 days"
+  :held(hold_of(helix("06 08:00", :failed)))   => "held by the failed helix test of machine A at 2027-01-06 08:00"
+  :cycle_unsuited("N134", "handpiece")         => "cycle N134 isn't accepted for handpiece"
+  :strip_failed("type 5")                      => "the type 5 strip failed"
+  :wrapping_damaged(:torn)                     => "the wrapping is torn"
+  :wrapping_damaged(:wet)                      => "the wrapping is wet"
+  :wrapping_damaged(:opened)                   => "the wrapping is opened"
+  :wrapping_unsuited("N134", "pouch")          => "cycle N134 isn't accepted for wrapping pouch"
+  :expired(january("05 08:30"), 1)             => "expired: sterilized at 2027-01-05 08:30, and keeps for 1 day"
+  :expired(january("05 08:30"), 14)            => "expired: sterilized at 2027-01-05 08:30, and keeps for 14 days"
+  :used(use_of("V-1", "P1", "L1", "07 15:00")) => "used on visit V-1 at 2027-01-07 15:00"
 }
 
 fn miss_wording(measure: Measure, reading: Amount, limit: Amount) -> Text {

@@ -1,13 +1,14 @@
 // Harms that must never happen, stated without repeating the rules that prevent them.
 import ./holds
 import ./incubation { incubates }
-import ./records { Load, MachineTest, Pack, Records }
+import ./records { Load, MachineTest, Pack, PackId, Records, Use }
 import ./release { has_bad_record, is_fit_for_use, is_spoiled }
 import ./tables { InstrumentName, TestKind }
 
 // If the records of some passes are lost, or more failed or unread tests come to light, no pack is
 // released that wasn't before.
 pub proof fn worse_tests_release_nothing(
+  id: PackId,
   pack: Pack,
   clinic: Records,
   worse: List<MachineTest>,
@@ -15,14 +16,15 @@ pub proof fn worse_tests_release_nothing(
 ) {
   require every run in worse { run.outcome != :passed or clinic.machine_tests.has(run) }
   require every run in clinic.machine_tests { run.outcome == :passed or worse.has(run) }
-  require not is_fit_for_use(pack, clinic, now)
+  require not is_fit_for_use(id, pack, clinic, now)
 
-  claim not is_fit_for_use(pack, Records { ..clinic, machine_tests: worse }, now)
+  claim not is_fit_for_use(id, pack, Records { ..clinic, machine_tests: worse }, now)
 }
 
 // Leaving the results of some machine tests unread releases no pack that reading them wouldn't,
 // whatever they'd have shown. The one exception is a failure that's still incubating.
 pub proof fn unread_results_release_nothing(
+  id: PackId,
   pack: Pack,
   clinic: Records,
   partly_read: List<MachineTest>,
@@ -36,13 +38,14 @@ pub proof fn unread_results_release_nothing(
           and incubates(partly_read[index], clinic.tables.machines, now)))
   }
 
-  require not is_fit_for_use(pack, clinic, now)
+  require not is_fit_for_use(id, pack, clinic, now)
 
-  claim not is_fit_for_use(pack, Records { ..clinic, machine_tests: partly_read }, now)
+  claim not is_fit_for_use(id, pack, Records { ..clinic, machine_tests: partly_read }, now)
 }
 
 // An incubating test, wherever it's listed, releases no pack, stops none and clears no fault.
 pub proof fn incubating_test_changes_nothing(
+  id: PackId,
   pack: Pack,
   clinic: Records,
   with_it: List<MachineTest>,
@@ -55,30 +58,32 @@ pub proof fn incubating_test_changes_nothing(
   require every run in with_it { run == unread or clinic.machine_tests.has(run) }
   require every run in clinic.machine_tests { with_it.has(run) }
 
-  claim is_fit_for_use(pack, tested, now) == is_fit_for_use(pack, clinic, now)
-  claim is_spoiled(pack, tested, now) == is_spoiled(pack, clinic, now)
+  claim is_fit_for_use(id, pack, tested, now) == is_fit_for_use(id, pack, clinic, now)
+  claim is_spoiled(id, pack, tested, now) == is_spoiled(id, pack, clinic, now)
 }
 
 // Whatever the tables say, a test that's still unread after 30 days keeps back each pack that its
 // failure would hold.
 pub proof fn no_test_incubates_forever(
+  id: PackId,
   pack: Pack,
   load: Load,
   unread: MachineTest,
   clinic: Records,
   now: Moment,
 ) {
-  require pack.load is some(id) and clinic.loads.get(id) == load
+  require pack.load is some(load_id) and clinic.loads.get(load_id) == load
   require clinic.machine_tests.has(unread) and unread.outcome == :pending
   require holds.bears_on(unread, load, clinic.machine_tests)
   require now.seconds() - unread.at.seconds() >= 30 * 24 * 3600
 
-  claim not is_fit_for_use(pack, clinic, now)
+  claim not is_fit_for_use(id, pack, clinic, now)
 }
 
 // Whatever else has passed, and however long its test may incubate, an implant isn't released while
 // no test of that kind has been read since its load started.
 pub proof fn implants_wait_for_results(
+  id: PackId,
   pack: Pack,
   load: Load,
   implant: InstrumentName,
@@ -86,7 +91,7 @@ pub proof fn implants_wait_for_results(
   clinic: Records,
   now: Moment,
 ) {
-  require pack.load is some(id) and clinic.loads.get(id) == load
+  require pack.load is some(load_id) and clinic.loads.get(load_id) == load
   require pack.contents.has(implant)
   require clinic.tables.category_of(implant) is some(category) and category.load_tests.has(kind)
   require every run in clinic.machine_tests {
@@ -95,11 +100,12 @@ pub proof fn implants_wait_for_results(
     }
   }
 
-  claim not is_fit_for_use(pack, clinic, now)
+  claim not is_fit_for_use(id, pack, clinic, now)
 }
 
 // An instrument that wouldn't be released alone isn't released by packing it with others.
 pub proof fn other_instruments_excuse_nothing(
+  id: PackId,
   alone: Pack,
   mixed: Pack,
   clinic: Records,
@@ -108,31 +114,47 @@ pub proof fn other_instruments_excuse_nothing(
   require identical(mixed, Pack { ..alone, contents: mixed.contents })
   require not alone.contents.is_empty()
   require every instrument, _ in alone.contents { mixed.contents.has(instrument) }
-  require not is_fit_for_use(alone, clinic, now)
+  require not is_fit_for_use(id, alone, clinic, now)
 
-  claim not is_fit_for_use(mixed, clinic, now)
+  claim not is_fit_for_use(id, mixed, clinic, now)
 }
 
 // Once its load has finished, no pack is released just by sitting on the shelf.
-pub proof fn time_releases_nothing(pack: Pack, clinic: Records, now: Moment, later: Moment) {
+pub proof fn time_releases_nothing(
+  id: PackId,
+  pack: Pack,
+  clinic: Records,
+  now: Moment,
+  later: Moment,
+) {
   require now <= later
-  require if pack.load is some(id) and clinic.loads.get(id) is some(load) { load.finished <= now }
-  require not is_fit_for_use(pack, clinic, now)
+  require if pack.load is some(load_id) and clinic.loads.get(load_id) is some(load) {
+    load.finished <= now
+  }
 
-  claim not is_fit_for_use(pack, clinic, later)
+  require not is_fit_for_use(id, pack, clinic, now)
+
+  claim not is_fit_for_use(id, pack, clinic, later)
 }
 
 // Nor does a pack that's due for reprocessing go back to waiting, however long it sits.
-pub proof fn time_clears_no_fault(pack: Pack, clinic: Records, now: Moment, later: Moment) {
+pub proof fn time_clears_no_fault(
+  id: PackId,
+  pack: Pack,
+  clinic: Records,
+  now: Moment,
+  later: Moment,
+) {
   require now <= later
-  require is_spoiled(pack, clinic, now)
+  require is_spoiled(id, pack, clinic, now)
 
-  claim is_spoiled(pack, clinic, later)
+  claim is_spoiled(id, pack, clinic, later)
 }
 
 // Testing a machine again after it has failed doesn't rescue a pack from a load that had already
 // started, whatever the result. `retest` comes after every test on record.
 pub proof fn retest_clears_no_fault(
+  id: PackId,
   pack: Pack,
   clinic: Records,
   retested: List<MachineTest>,
@@ -141,18 +163,19 @@ pub proof fn retest_clears_no_fault(
 ) {
   require retested == clinic.machine_tests + [retest]
   require every run in clinic.machine_tests { run.at <= retest.at }
-  require if pack.load is some(id) and clinic.loads.get(id) is some(load) {
+  require if pack.load is some(load_id) and clinic.loads.get(load_id) is some(load) {
     load.started <= retest.at
   }
 
-  require is_spoiled(pack, clinic, now)
+  require is_spoiled(id, pack, clinic, now)
 
-  claim is_spoiled(pack, Records { ..clinic, machine_tests: retested }, now)
+  claim is_spoiled(id, pack, Records { ..clinic, machine_tests: retested }, now)
 }
 
 // Whatever date a failure is given, the records are refused or it spoils each pack from a load that
 // ran between the passes listed above it and those listed below it.
 pub proof fn no_date_hides_a_failure(
+  id: PackId,
   pack: Pack,
   load: Load,
   row: Int,
@@ -162,7 +185,7 @@ pub proof fn no_date_hides_a_failure(
   spec tests = clinic.machine_tests
 
   require 0 <= row < tests.size and tests[row].outcome == :failed
-  require pack.load is some(id) and clinic.loads.get(id) == load
+  require pack.load is some(load_id) and clinic.loads.get(load_id) == load
   require load.machine == tests[row].machine
   require every index, run in tests {
     if run.is_pass_of(load.machine, tests[row].kind) {
@@ -170,14 +193,20 @@ pub proof fn no_date_hides_a_failure(
     }
   }
 
-  claim has_bad_record(clinic, now) or is_spoiled(pack, clinic, now)
+  claim has_bad_record(clinic, now) or is_spoiled(id, pack, clinic, now)
 }
 
 // Whatever its readings say, a load releases nothing unless its start and finish leave time to hold
 // and dry each instrument in the pack.
-pub proof fn no_reading_hides_a_short_load(pack: Pack, load: Load, clinic: Records, now: Moment) {
-  require pack.load is some(id) and clinic.loads.get(id) == load
-  require not has_bad_record(clinic, now) and is_fit_for_use(pack, clinic, now)
+pub proof fn no_reading_hides_a_short_load(
+  id: PackId,
+  pack: Pack,
+  load: Load,
+  clinic: Records,
+  now: Moment,
+) {
+  require pack.load is some(load_id) and clinic.loads.get(load_id) == load
+  require not has_bad_record(clinic, now) and is_fit_for_use(id, pack, clinic, now)
 
   claim every instrument, _ in pack.contents {
     clinic.tables.limits_for(instrument, load.cycle) is some(limits)
@@ -187,10 +216,28 @@ pub proof fn no_reading_hides_a_short_load(pack: Pack, load: Load, clinic: Recor
 }
 
 // Whatever the tables say, a load releases nothing unless it was held for some time, above 0 °C.
-pub proof fn no_limit_excuses_an_idle_load(pack: Pack, load: Load, clinic: Records, now: Moment) {
-  require pack.load is some(id) and clinic.loads.get(id) == load
-  require not has_bad_record(clinic, now) and is_fit_for_use(pack, clinic, now)
+pub proof fn no_limit_excuses_an_idle_load(
+  id: PackId,
+  pack: Pack,
+  load: Load,
+  clinic: Records,
+  now: Moment,
+) {
+  require pack.load is some(load_id) and clinic.loads.get(load_id) == load
+  require not has_bad_record(clinic, now) and is_fit_for_use(id, pack, clinic, now)
 
   claim load.readings.hold_seconds is some(held) and held > 0
   claim load.readings.lowest_celsius is some(low) and low > 0
+}
+
+// A pack that has been used is released only from another load, which started after the use.
+pub proof fn used_packs_need_a_new_load(use: Use, pack: Pack, clinic: Records, now: Moment) {
+  require clinic.uses.has(use)
+  require not has_bad_record(clinic, now) and is_fit_for_use(use.pack, pack, clinic, now)
+
+  claim pack.load is some(load_id)
+    and load_id != use.load
+    and clinic.loads.get(load_id) is some(load)
+    and use.at < load.started
+    and load.finished <= now
 }

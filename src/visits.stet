@@ -1,5 +1,6 @@
 // Follows packs to the visits that they were used on.
-import ./records { PackId, Records, Use }
+import ./findings { Fault, Findings }
+import ./records { Load, PackId, Records, Use }
 import ./spellings
 import ./tables { MachineId }
 
@@ -10,6 +11,34 @@ pub type UseMistake =
   | before_load_finished(Moment)
   | in_future
   | pack_misspelled(PackId)
+
+// The pack was used at or after the start of this load.
+pub spec fn is_used_since(load: Load, id: PackId, uses: [Use]) -> Bool {
+  opaque
+  any use in uses { use.pack == id and load.started <= use.at }
+}
+
+pub spec fn are_by_pack(by_pack: Map<PackId, List<Use>>, uses: [Use]) -> Bool {
+  opaque
+  every id: PackId {
+    every load: Load {
+      check_uses(load, id, by_pack).has_fault() == is_used_since(load, id, uses)
+    }
+  }
+}
+
+pub fn group_by_pack(uses: [Use]) -> Map<PackId, List<Use>> {
+  claim are_by_pack(result, uses)
+
+  uses.group_by(use => use.pack)
+}
+
+pub fn check_uses(load: Load, id: PackId, by_pack: Map<PackId, List<Use>>) -> Findings {
+  claim result.gaps.is_empty()
+
+  own = by_pack.get(id) else return Findings {}
+  Findings { faults: own.filter(use => use.at >= load.started).map(use => Fault.used(use)) }
+}
 
 pub spec fn has_bad_use(clinic: Records, now: Moment) -> Bool {
   opaque
