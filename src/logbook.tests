@@ -407,6 +407,22 @@ fn Culture.entry(self) -> Entry {
   Entry { title: @title, details: ["result due by the end of {@due}"] }
 }
 
+fn Reader.follow_ups(self, steps: [Step]) -> List<Entry> {
+  var entries = List<Entry>()
+  for usage in usages_in(steps, @policy) {
+    if @shelf[usage.load].failures.is_empty() { continue }
+    title = "V{usage.visit}"
+    row = entries.find_where(entry => entry.title == title) else entries.size
+    if row == entries.size { entries.push(Entry { title, details: [] }) }
+    entries[row].details.push(
+      "pack {usage.pack} from load L{usage.load}, used at {clock(usage.at)}"
+    )
+    entries[row].details.sort()
+  }
+
+  entries
+}
+
 // The same logbook, as records
 
 fn Item.record(self, load: LoadId) -> Pack {
@@ -597,4 +613,15 @@ test "the report lists the tests that are still in the incubator" (
   listed = entries_if_any("Incubating machine tests", print_report(steps, policy, needs, seed))
   expected = read_logbook(steps, policy).incubator.map(culture => culture.entry())
   expect listed.sorted_by(entry => entry.title[..]) == expected.sorted_by(entry => entry.title[..])
+}
+
+test "the report lists the visits that used a pack from a recalled load" (
+  lines: Logbook,
+  policy: Policy,
+  needs: Needs,
+  seed: u64,
+) {
+  steps = steps_of(lines)
+  expect entries_if_any("Visits to follow up", print_report(steps, policy, needs, seed))
+    == read_logbook(steps, policy).follow_ups(steps)
 }

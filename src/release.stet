@@ -6,7 +6,7 @@ import ./incubation { Incubation }
 import ./kits { Shortfall }
 import ./load_tests
 import ./machines
-import ./records { KitId, Load, LoadId, MachineTest, Pack, PackId, Records, Use }
+import ./records { KitId, Load, LoadId, MachineTest, Pack, PackId, Records, Use, VisitId }
 import ./slips
 import ./spellings { Lookalikes }
 import ./strips
@@ -21,6 +21,7 @@ pub data Assessment {
   packs: Map<PackId, Findings>,
   incomplete_kits: Map<KitId, Shortfall>,
   incubating: List<Incubation>,
+  follow_ups: Map<VisitId, List<Use>>,
 }
 
 // A mistake that could put a hold on the wrong loads, pass a bad cycle, give one pack two statuses,
@@ -166,6 +167,20 @@ pub fn assess(clinic: Records, now: Moment) -> Assessment fails BadRecord {
       == clinic.machine_tests.filter(run => incubation.incubates(run, clinic.tables.machines, now))
   }
 
+  // A visit is listed if and only if it used a pack from a held load.
+  claim if succeeds { visits.are_follow_ups(result.follow_ups, clinic) }
+
+  // No use is lost for want of its load, and none from a load that a listed hold covers is left
+  // out.
+  claim if succeeds {
+    every use in clinic.uses {
+      clinic.loads.get(use.load) is some(load)
+        and if result.holds.any(hold => hold.covers(load)) {
+          result.follow_ups.get(use.visit) is some(listed) and listed.has(use)
+        }
+    }
+  }
+
   refuse_bad_records(clinic, now)
   doubts = holds.find_doubts(clinic.machine_tests, clinic.tables.machines, now)
   uses_by_pack = visits.group_by_pack(clinic.uses)
@@ -176,7 +191,8 @@ pub fn assess(clinic: Records, now: Moment) -> Assessment fails BadRecord {
 
   incomplete_kits = kits.find_incomplete(clinic, packs)
   incubating = incubation.find_incubating(clinic.machine_tests, clinic.tables.machines, now)
-  Assessment { at: now, holds: doubts.failed, packs, incomplete_kits, incubating }
+  follow_ups = visits.find_follow_ups(clinic, doubts.failed)
+  Assessment { at: now, holds: doubts.failed, packs, incomplete_kits, incubating, follow_ups }
 }
 
 fn refuse_bad_records(clinic: Records, now: Moment) fails BadRecord {

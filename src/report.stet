@@ -4,7 +4,7 @@ import ./findings { Fault, Findings, Gap, Status }
 import ./holds { Hold }
 import ./incubation { Incubation }
 import ./kits { Shortfall }
-import ./records { KitId, MachineTest, PackId, Use }
+import ./records { KitId, MachineTest, PackId, Use, VisitId }
 import ./release { Assessment, BadRecord }
 import ./tables { Amount }
 import ./tokyo
@@ -23,6 +23,10 @@ pub fn render(assessment: Assessment) -> Text {
   report += section("Failed machine tests", assessment.holds.map(hold_entry))
   if not assessment.incubating.is_empty() {
     report += section("Incubating machine tests", assessment.incubating.map(incubation_entry))
+  }
+
+  if not assessment.follow_ups.is_empty() {
+    report += section("Visits to follow up", assessment.follow_ups.map(visit_entry))
   }
 
   report
@@ -104,6 +108,15 @@ fn hold_entry(hold: Hold) -> Entry {
 
 fn incubation_entry(listed: Incubation) -> Entry {
   Entry { title: describe_test(listed.run), details: ["result due by the end of {listed.due}"] }
+}
+
+fn visit_entry(visit: VisitId, uses: List<Use>) -> Entry {
+  Entry {
+    title: Text(visit),
+    details: uses.map(
+      use => "pack {use.pack} from load {use.load}, used at {tokyo.format(use.at)}"
+    ),
+  }
 }
 
 fn describe_fault(fault: Fault) -> Text {

@@ -1,6 +1,7 @@
 // Follows packs to the visits that they were used on.
 import ./findings { Fault, Findings }
-import ./records { Load, PackId, Records, Use }
+import ./holds { Hold }
+import ./records { Load, PackId, Records, Use, VisitId }
 import ./spellings
 import ./tables { MachineId }
 
@@ -38,6 +39,41 @@ pub fn check_uses(load: Load, id: PackId, by_pack: Map<PackId, List<Use>>) -> Fi
 
   own = by_pack.get(id) else return Findings {}
   Findings { faults: own.filter(use => use.at >= load.started).map(use => Fault.used(use)) }
+}
+
+pub spec fn is_from_held_load(use: Use, clinic: Records) -> Bool {
+  opaque
+  clinic.loads.get(use.load) is some(load) and holds.is_held(load, clinic.machine_tests)
+}
+
+// Just the visits that used a pack from a held load are listed, each with just those uses, in the
+// order of the records.
+pub spec fn are_follow_ups(listed: Map<VisitId, List<Use>>, clinic: Records) -> Bool {
+  opaque
+  (every visit: VisitId {
+    listed.has(visit)
+      == any use in clinic.uses { use.visit == visit and is_from_held_load(use, clinic) }
+  })
+    and every visit, uses in listed {
+      uses == clinic.uses
+        .filter(use => is_from_held_load(use, clinic))
+        .filter(use => use.visit == visit)
+    }
+}
+
+// A visit is placed by its first use that needs following up.
+pub fn find_follow_ups(clinic: Records, failed: [Hold]) -> Map<VisitId, List<Use>> {
+  proved require every load: Load {
+    failed.any(hold => hold.covers(load)) == holds.is_held(load, clinic.machine_tests)
+  }
+
+  claim are_follow_ups(result, clinic)
+
+  clinic.uses
+    .filter(
+      use => clinic.loads.get(use.load) is some(load) and failed.any(hold => hold.covers(load))
+    )
+    .group_by(use => use.visit)
 }
 
 pub spec fn has_bad_use(clinic: Records, now: Moment) -> Bool {

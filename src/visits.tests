@@ -1,12 +1,12 @@
 import ./release
 import ./report
-import ./samples { incubating_records, january, load_at, use_of }
+import ./samples { incubating_records, january, load_at, spore, use_of }
 
 // The message that the records are refused with, if they have this use after a good one. Load A-41
 // finished at 13:15 on the 7th.
 fn refusal(use: Use) -> Text? {
   var clinic = incubating_records()
-  clinic.loads["C-1"] = records.Load { ..load_at("07 09:00"), machine: "C" }
+  clinic.loads["C-1"] = Load { ..load_at("07 09:00"), machine: "C" }
   clinic.uses = [use_of("V-0", "P-101", "A-41", "07 15:00"), use]
   _ = release.assess(clinic, january("08 08:30")) catch e { return report.describe_bad_record(e) }
   none
@@ -52,4 +52,132 @@ test "a used pack waits if there's no record of its load" {
   uses: List<Use> = [use_of("V-1", "P-101", "A-41", "07 15:00")]
   expect findings_after(uses, none) == Findings { gaps: [:no_load] }
   expect findings_after(uses, "A-42") == Findings { gaps: [:unknown_load("A-42")] }
+}
+
+fn report_on(clinic: Records) -> Text { report.render(release.assess(clinic, january("08 08:30"))) }
+
+test "a visit comes once, placed by its first use from a held load" {
+  var clinic = incubating_records()
+  clinic.uses = [
+    use_of("V-1", "P-101", "A-41", "07 15:00"),
+    use_of("V-3", "P-089", "A-41", "07 18:45"),
+    use_of("V-2", "P-090", "B-17", "07 18:30"),
+    use_of("V-3", "P-091", "B-17", "07 18:45"),
+    use_of("V-2", "P-092", "B-17", "07 18:00"),
+  ]
+  expect report_on(clinic) == """
+    Instrument packs at 2027-01-08 08:30, Tokyo time
+
+    Released (0)
+
+    Waiting (0)
+
+    Due for reprocessing (1)
+      P-101
+        - used on visit V-1 at 2027-01-07 15:00
+
+    Incomplete kits (1)
+      exam
+        - lacks 2 × mirror
+        - pack P-101 isn't released
+
+    Failed machine tests (1)
+      helix test of machine B at 2027-01-08 08:00
+        - holds every load since the pass at 2027-01-07 08:00, until that test passes again
+
+    Visits to follow up (2)
+      V-2
+        - pack P-090 from load B-17, used at 2027-01-07 18:30
+        - pack P-092 from load B-17, used at 2027-01-07 18:00
+      V-3
+        - pack P-091 from load B-17, used at 2027-01-07 18:45
+
+    """
+}
+
+test "a use is traced by its own load, though its pack has been sterilized again" {
+  var clinic = incubating_records()
+  clinic.machine_tests.push(spore("07 12:40", :pending))
+  clinic.loads["B-15"] = Load { ..load_at("06 17:00"), machine: "B" }
+  clinic.loads["B-16"] = Load { ..load_at("07 09:00"), machine: "B" }
+  clinic.uses = [
+    use_of("V-4", "P-101", "B-16", "07 11:00"),
+    use_of("V-5", "P-080", "B-15", "07 14:00"),
+    use_of("V-6", "P-081", "A-41", "07 16:00"),
+  ]
+  expect report_on(clinic) == """
+    Instrument packs at 2027-01-08 08:30, Tokyo time
+
+    Released (1)
+      P-101
+
+    Waiting (0)
+
+    Due for reprocessing (0)
+
+    Incomplete kits (0)
+
+    Failed machine tests (1)
+      helix test of machine B at 2027-01-08 08:00
+        - holds every load since the pass at 2027-01-07 08:00, until that test passes again
+
+    Incubating machine tests (1)
+      spore test of machine A at 2027-01-07 12:40
+        - result due by the end of 2027-01-09
+
+    Visits to follow up (1)
+      V-4
+        - pack P-101 from load B-16, used at 2027-01-07 11:00
+
+    """
+}
+
+test "a use from a held load is followed up, whether it came before the failure or after it" {
+  var clinic = Records { ..incubating_records(), kits: Map() }
+  clinic.packs["P-101"].kit = none
+  clinic.machine_tests.retain(run => run.machine == "A")
+  clinic.machine_tests += [spore("06 09:00", :failed), spore("07 09:00", :pending)]
+  clinic.loads["A-38"] = load_at("02 10:00")
+  clinic.loads["A-39"] = load_at("05 10:00")
+  clinic.uses = [
+    use_of("V-7", "P-070", "A-38", "06 10:00"),
+    use_of("V-8", "P-071", "A-39", "05 14:00"),
+    use_of("V-9", "P-072", "A-41", "08 08:30"),
+  ]
+  expect report_on(clinic) == """
+    Instrument packs at 2027-01-08 08:30, Tokyo time
+
+    Released (0)
+
+    Waiting (0)
+
+    Due for reprocessing (1)
+      P-101
+        - held by the failed spore test of machine A at 2027-01-06 09:00
+
+    Incomplete kits (0)
+
+    Failed machine tests (1)
+      spore test of machine A at 2027-01-06 09:00
+        - holds every load since the pass at 2027-01-04 08:30, until that test passes again
+
+    Incubating machine tests (1)
+      spore test of machine A at 2027-01-07 09:00
+        - result due by the end of 2027-01-09
+
+    Visits to follow up (2)
+      V-8
+        - pack P-071 from load A-39, used at 2027-01-05 14:00
+      V-9
+        - pack P-072 from load A-41, used at 2027-01-08 08:30
+
+    """
+}
+
+test "an overdue test or a failed strip has no visit followed up" {
+  var clinic = incubating_records()
+  clinic.machine_tests.push(spore("05 09:00", :pending))
+  clinic.packs["P-101"].strips[0].outcome = :failed
+  clinic.uses = [use_of("V-1", "P-101", "A-41", "07 15:00")]
+  expect release.assess(clinic, january("08 08:30")).follow_ups.is_empty()
 }
