@@ -5,7 +5,9 @@ set -eu
 
 years=${1:-1}
 
-awk -v years="$years" '
+# With 1, the machines have a weekly spore test too, in that day's first load. The last pack of each
+# load has an implant, and the other nine are used, three to a visit.
+write_history() { awk -v years="$years" -v traced="$1" '
 function each_day(part,  year, month, day, date) {
   comma = ""
   for (year = 2027 - years; year < 2027; year++)
@@ -21,6 +23,8 @@ function write(part, machine, date, outcome,  hour, load, pack) {
   if (part == "tests")
     item("{`machine`:`" machine "`,`kind`:`helix`,`at`:`" date "T08:00:00+09:00`," \
       "`outcome`:`" outcome "`}")
+  if (part == "tests" && traced && substr(date, 9) % 7 == 1)
+    item("{`machine`:`" machine "`,`kind`:`spore`,`at`:`" date "T10:20:00+09:00`,`outcome`:`passed`}")
   if (part == "kits") item("`" machine date "`:{`needs`:{`mirror`:50}}")
   for (hour = 10; hour < 15; hour++) {
     load = machine date "/" hour
@@ -30,9 +34,14 @@ function write(part, machine, date, outcome,  hour, load, pack) {
         "`readings`:{`lowest_celsius`:134,`highest_celsius`:135,`hold_seconds`:200}}")
     if (part == "packs")
       for (pack = 0; pack < 10; pack++)
-        item("`" load "/" pack "`:{`contents`:{`mirror`:1},`load`:`" load "`," \
+        item("`" load "/" pack "`:{`contents`:{`mirror`:1" (traced && pack == 9 ? ",`screw`:1" : "") "}," \
+          "`load`:`" load "`," \
           "`wrapping`:`pouch`,`condition`:`intact`,`kit`:`" machine date "`," \
           "`strips`:[{`kind`:`type 4`,`outcome`:`passed`}]}")
+    if (part == "uses")
+      for (pack = 0; pack < 9; pack++)
+        item("{`visit`:`V" load "/" pack % 3 "`,`pack`:`" load "/" pack "`,`load`:`" load "`," \
+          "`at`:`" date "T16:00:00+09:00`}")
   }
 }
 
@@ -40,18 +49,26 @@ function item(text) { line(comma text); comma = "," }
 function line(text) { gsub(/`/, "\"", text); print text }
 
 BEGIN {
-  line("{`tables`:{`machines`:{`A`:{`tests`:{`helix`:1}},`B`:{`tests`:{`helix`:1}}},")
-  line("`instruments`:{`mirror`:{`category`:`solid`}},")
+  needs = traced ? "{`tests`:{`helix`:1,`spore`:10},`incubation_days`:{`spore`:3}}" \
+    : "{`tests`:{`helix`:1}}"
+  demands = "`strips`:[`type 4`]," \
+    "`cycles`:{`B134`:{`min_celsius`:134,`max_celsius`:137,`min_hold_seconds`:180}}"
+  line("{`tables`:{`machines`:{`A`:" needs ",`B`:" needs "},")
+  line("`instruments`:{`mirror`:{`category`:`solid`},`screw`:{`category`:`implant`}},")
   line("`wrappings`:{`pouch`:{`cycles`:[`B134`],`shelf_days`:9999}},")
-  line("`categories`:{`solid`:{`strips`:[`type 4`],")
-  line("`cycles`:{`B134`:{`min_celsius`:134,`max_celsius`:137,`min_hold_seconds`:180}}}}},")
+  line("`categories`:{`solid`:{" demands "},")
+  line("`implant`:{" demands (traced ? ",`load_tests`:[`spore`]" : "") "}}},")
   line("`machine_tests`:["); each_day("tests")
+  if (traced) item("{`machine`:`A`,`kind`:`spore`,`at`:`2027-01-07T10:20:00+09:00`,`outcome`:`pending`}")
   line("],`loads`:{"); each_day("loads")
   line("},`packs`:{"); each_day("packs")
   line("},`kits`:{"); each_day("kits")
-  line("}}")
-}' > history.json
+  line("}")
+  if (traced) { line(",`uses`:["); each_day("uses"); line("]") }
+  line("}")
+}'; }
 
+write_history 0 > history.json
 "$PROGRAM" history.json --at 2027-01-08T08:30:00+09:00 > out
 
 # Each failure holds machine A's loads of the 14th and the 15th: 100 packs, in 2 kits.
@@ -61,3 +78,13 @@ grep -qxF "Waiting (0)" out
 grep -qxF "Due for reprocessing ($((months * 100)))" out
 grep -qxF "Incomplete kits ($((months * 2)))" out
 grep -qxF "Failed machine tests ($months)" out
+
+write_history 1 > traced.json
+"$PROGRAM" traced.json --at 2027-01-08T08:30:00+09:00 > out
+
+# A month has 280 loads, and so 2,520 uses. Ten loads are held, and seven others had a spore test.
+grep -qxF "Released ($((months * 7)))" out
+grep -qxF "Waiting ($((months * 263)))" out
+grep -qxF "Due for reprocessing ($((months * 2530)))" out
+grep -qxF "Incubating machine tests (1)" out
+grep -qxF "Visits to follow up ($((months * 30)))" out
