@@ -1,6 +1,8 @@
 // Harms that must never happen, stated without repeating the rules that prevent them.
 import ./holds
 import ./incubation { incubates }
+import ./load_tests
+import ./machines
 import ./records { Load, MachineTest, Pack, PackId, Records, Use }
 import ./release { has_bad_record, is_fit_for_use, is_spoiled }
 import ./tables { InstrumentName, TestKind }
@@ -60,6 +62,22 @@ pub proof fn incubating_test_changes_nothing(
 
   claim is_fit_for_use(id, pack, tested, now) == is_fit_for_use(id, pack, clinic, now)
   claim is_spoiled(id, pack, tested, now) == is_spoiled(id, pack, clinic, now)
+
+  spec without = clinic.machine_tests
+  prove unread.outcome == :pending
+  if pack.load is some(load_id) and clinic.loads.get(load_id) is some(load) {
+    prove every run: MachineTest {
+      holds.bears_on(run, load, with_it) == holds.bears_on(run, load, without)
+    }
+
+    prove holds.is_held(load, with_it) == holds.is_held(load, without)
+    prove holds.awaits_result(load, with_it, clinic.tables.machines, now)
+      == holds.awaits_result(load, without, clinic.tables.machines, now)
+    prove machines.is_tested(load, clinic.tables.machines, with_it)
+      == machines.is_tested(load, clinic.tables.machines, without)
+    prove load_tests.has_load_tests(pack, load, clinic.tables, with_it)
+      == load_tests.has_load_tests(pack, load, clinic.tables, without)
+  }
 }
 
 // Whatever the tables say, a test that's still unread after 30 days keeps back each pack that its

@@ -69,11 +69,14 @@ pub fn find_follow_ups(clinic: Records, failed: [Hold]) -> Map<VisitId, List<Use
 
   claim are_follow_ups(result, clinic)
 
-  clinic.uses
-    .filter(
-      use => clinic.loads.get(use.load) is some(load) and failed.any(hold => hold.covers(load))
-    )
-    .group_by(use => use.visit)
+  held = clinic.uses.filter(use => is_covered(use, clinic, failed))
+  prove held == clinic.uses.filter(use => is_from_held_load(use, clinic))
+  held.group_by(use => use.visit)
+}
+
+fn is_covered(use: Use, clinic: Records, failed: [Hold]) -> Bool {
+  load = clinic.loads.get(use.load) else return false
+  failed.any(hold => hold.covers(load))
 }
 
 pub spec fn has_bad_use(clinic: Records, now: Moment) -> Bool {
