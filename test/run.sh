@@ -1,11 +1,13 @@
 #!/bin/sh
-# Runs the built program, $PROGRAM, on the README's example. It starts in an empty folder.
+# Runs the built program, $PROGRAM, on the README's examples. It starts in an empty folder.
 set -eu
 
 examples=$(dirname "$0")/../examples
 
 "$PROGRAM" "$examples/morning.json" --at 2027-01-08T08:30:00+09:00 > out
 diff "$examples/morning.txt" out
+"$PROGRAM" "$examples/spores.json" --at 2027-01-08T08:30:00+09:00 > out
+diff "$examples/spores.txt" out
 
 # A file that was cut short gives no report.
 head -n 60 "$examples/morning.json" > cut.json
