@@ -2,12 +2,12 @@
 
 A Stet library, with a small command, that decides which sterilized dental instrument packs may be
 used. It checks a clinic's records against that clinic's own acceptance tables, lists the treatment
-kits left incomplete, and gives each pack one status, with its reasons:
+kits left incomplete and the visits to follow up, and gives each pack one status, with its reasons:
 
 - **Released:** all of its evidence is there, and good.
 - **Waiting:** nothing is known against it, but some evidence is missing.
 - **Due for reprocessing:** a failed machine test holds its load, the cycle didn't suit it, a strip
-  failed, or its wrapping is damaged or expired.
+  failed, its wrapping is damaged or expired, or it has been used.
 
 ## The command
 
@@ -33,19 +33,21 @@ Replace them with those for your own machines and instruments. A field marked ? 
 
 | Part | Each entry has |
 |-|-|
-| `tables.machines` | `tests`: each kind of test that it needs, and how many days a pass lasts |
+| `tables.machines` | `tests`: each kind of test that it needs, and how many days a pass lasts. `incubation_days`?: how many days each kind takes to read |
 | `tables.instruments` | `category` |
-| `tables.categories` | `strips`: the kinds that it needs. `cycles`: those that suit it, each with `min_celsius`, `max_celsius`, `min_hold_seconds`, `min_kpa`?, `min_drying_seconds`? |
+| `tables.categories` | `strips`: the kinds that it needs. `cycles`: those that suit it, each with `min_celsius`, `max_celsius`, `min_hold_seconds`, `min_kpa`?, `min_drying_seconds`?. `load_tests`?: the kinds of machine test that must pass in the pack's own load |
 | `tables.wrappings` | `cycles` that suit it, `shelf_days` |
 | `machine_tests`? | `machine`, `kind`, `at` (when it ran, not when it was read), `outcome` |
 | `loads`? | `machine`, `cycle`, `started`, `finished` (when drying ended), `readings`?: `lowest_celsius`?, `highest_celsius`? and `lowest_kpa`? during the holding time, `hold_seconds`?, `drying_seconds`? |
 | `packs`? | `contents`? (a count of each instrument), `load`?, `wrapping`?, `condition`?, `strips`? (each a `kind` and an `outcome`?), `kit`? |
 | `kits`? | `needs`: a count of each instrument |
+| `uses`? | `visit` (a name), `pack`, `load` (the one that the pack was from when it was used), `at` |
 
 An outcome is `passed`, `failed` or `pending`. A condition is `intact`, `torn`, `wet`, `opened` or
 `unchecked`. The last of each is the default, but a machine test has to give its outcome, even if
-that's `pending`. While it is, the loads that its failure would hold are waiting. Days are calendar
-days in Tokyo, counting the first, so a test that lasts 1 day lasts until midnight.
+that's `pending`. While it is, the loads that its failure would hold are waiting, unless it's
+incubating. Days are calendar days in Tokyo, counting the first, so a test that lasts 1 day lasts
+until midnight.
 
 Records that can't be true are refused:
 
@@ -57,13 +59,59 @@ Records that can't be true are refused:
   they may not be longer than the time from `started` to `finished`. One that's left out adds
   nothing, and is missing evidence.
 - **Every limit that the tables give for a cycle must be above zero,** even if no pack uses it.
+- **Incubation days must be a whole number from 1 to 30,** for a kind in that machine's `tests`.
+- **A use must name a load that's on record,** from a machine in the tables. It can't be dated
+  before that load finished or after the report. If its pack's id reads the same as one in `packs`,
+  it has to be spelled the same.
 
 A wrong reading that still fits, or a wrong limit that's above zero, can't be noticed either.
 
 When a pending result is read, or a pack is reprocessed, replace its entry. Keep old machine tests,
 since a hold is worked out from them, but drop packs that have left the shelf. The time taken grows
 with packs × (tests + kits): a year's 33,600 packs took 0.4 s, and five years' took 6 s. With a kit
-for each pack, 2,000 took 0.04 s and 30,000 took 15 s.
+for each pack, 2,000 took 0.04 s and 30,000 took 15 s. The year's packs with 30,240 uses
+took 0.6 s.
+
+## Spore tests, implants and uses
+
+[examples/spores.json](examples/spores.json) has all three:
+
+    "A": { "tests": { "spore": 10 }, "incubation_days": { "spore": 3 } }
+
+    "implant": { "strips": ["type 5"], "load_tests": ["spore"], "cycles": … }
+
+    "uses": [
+      { "visit": "V-1", "pack": "P-102", "load": "A-41", "at": "2027-01-07T15:00:00+09:00" },
+      { "visit": "V-2", "pack": "P-090", "load": "B-17", "at": "2027-01-07T18:30:00+09:00" }
+    ]
+
+Its report, [examples/spores.txt](examples/spores.txt), releases P-101 while Thursday's spore test
+incubates. P-105 has an implant and waits, and P-102 has been used. It ends with two sections that
+are left out when they're empty:
+
+    Incubating machine tests (1)
+      spore test of machine A at 2027-01-07 12:40
+        - result due by the end of 2027-01-09
+
+    Visits to follow up (1)
+      V-2
+        - pack P-090 from load B-17, used at 2027-01-07 18:30
+
+A `pending` test is incubating until its `incubation_days` run out, and until then it makes no pack
+wait. A failure holds loads as usual, however soon it's read. **A pass has to last through the next
+test's incubation,** since an incubating test covers no load. So a weekly test that takes 3 days to
+read needs a pass that lasts 10 days, and not 7.
+
+A pack with any instrument whose category has `load_tests` waits for a pass of each of those kinds
+on its machine, from its load's `started` to its `finished`, inclusive.
+
+Uses may be in any order. A pack that was used at or after the start of its load in `packs` is due
+for reprocessing. A visit is listed if a failed test holds a load that it used a pack from, whether
+that was before the test or after it.
+
+- **Loads must be kept with their uses,** or the records are refused. The packs needn't be.
+- **Only failed machine tests are traced.** An unread test, a failed strip, a missed limit or a bad
+  wrapping lists no visit.
 
 ## The library
 
@@ -80,7 +128,10 @@ fn ready_packs(source: Str, now: Moment) -> List<PackId> {
 }
 ```
 
-The reasons are the cases in src/findings.stet, and `render` puts them into words.
+The reasons are the cases in src/findings.stet, and `render` puts them into words. The assessment's
+`incubating` has each incubating test with the day that it's due, and `follow_ups` has each visit to
+follow up with its uses from held loads. Records can't be built with incubation days outside 1 to
+30, so check a number from outside with `IncubationDays.of`.
 
 ## What's proved
 
@@ -91,19 +142,29 @@ These hold for every answer from `assess`:
   (`is_fit_for_use` in src/release.stet). It has contents, all in the tables. Its load has finished,
   in a cycle that met every limit of every instrument in the pack. Its strips are all there and
   passed. Its wrapping is intact, suited the cycle and hasn't expired. Its machine had a current
-  pass of each kind, and no failed or unread test stands against the load.
+  pass of each kind, and each of its instruments' `load_tests` passed in the load. No failed test
+  stands against the load, and no unread one unless it's incubating. The pack hasn't been used
+  since the load started.
 - Whatever its readings say, a released pack's load has time between `started` and `finished` for
   the holding and drying that each of its instruments needs. Whatever the tables say, it has a
   holding time and a lowest temperature that are above zero.
 - A pack is due for reprocessing if, and only if, something on record counts against it
   (`is_spoiled`). Its load is held, a strip failed, its wrapping is damaged or expired, its cycle
-  isn't listed for the wrapping or for one of its instruments, or a reading missed a limit. Every
-  other pack that isn't released is waiting.
+  isn't listed for the wrapping or for one of its instruments, a reading missed a limit, or it has
+  been used since its load started. Every other pack that isn't released is waiting.
 - A failed machine test makes a pack from that machine due for reprocessing, unless a pass of the
   same kind came between the failure and the pack's load. Whatever date it's given, that includes
   each load that ran between the passes listed above it and those listed below it.
-- A machine test with no result yet keeps the same packs from being released. So leaving results
-  unread releases no pack that reading them wouldn't, whatever they'd have shown.
+- A machine test with no result yet keeps the same packs from being released, unless it's
+  incubating, which none is for more than 30 days. So leaving results unread releases no pack that
+  reading them wouldn't, unless one is a failure that's still incubating.
+- Each pack has the same status with an incubating test as without it. Just those tests are listed
+  as incubating, in the order of the records. The day that's given as due is only tested.
+- A pack that needs a kind of test in its load isn't released while that machine's tests of that
+  kind, from the load's start on, are all unread.
+- A pack that has been used is released only from another load, which started after the use.
+- A visit is listed if, and only if, one of its uses names a held load. It's listed with just those
+  uses, in the order of the records. The order of the visits is only tested.
 - Each failed test is listed once, with the last pass before it and the first pass after it, of the
   same kind on the same machine. Nothing else is listed as a hold, and every pack from a load that
   a listed hold covers is due for reprocessing.
@@ -117,7 +178,8 @@ These hold for every answer from `assess`:
 
 `assess` refuses the records if, and only if, a machine test is on an unknown machine or in the
 future, tests are out of order, a load's readings don't fit in it, a limit is zero or less, a pack
-names an unlisted kit, or two machines, loads, packs or kits have ids that read the same. That holds
+names an unlisted kit, two machines, loads, packs or kits have ids that read the same, a machine has
+incubation days for a kind that it doesn't list, or a use has one of the mistakes above. That holds
 for records that are built without JSON too. Which spellings read the same is only tested, and so is
 what a refusal says.
 
@@ -130,13 +192,14 @@ The proofs begin at a `Records` and end at an `Assessment`, and they don't cover
   out or null, releases another pack.
 - **Ids that read the same,** such as `P-1` and `Ｐ－１`, on generated pairs of spellings.
 - **The reasons and the printed report.** Each reason's wording has a test. Generated logbooks go in
-  as JSON, and the printed statuses, reasons, kits and failed tests are compared with a separate
-  model's. They have up to three packs to a load, events at the same time and tests during a load,
-  but one set of tables and a fixed list of flaws.
+  as JSON, and the printed statuses, reasons, kits, failed tests, incubating tests and visits are
+  compared with a separate model's. They have up to three packs to a load, events at the same time,
+  tests during a load, uses, and their own incubation days and load tests, but one set of limits and
+  a fixed list of flaws.
 - **The command,** with each of its exit codes, and the built program on a year's records.
 - **Using the library from another project.**
 
 The form of the records, such as a load finishing no earlier than it starts, is checked as they're
 read. Nothing can check that the tables are clinically right, or that the records are true. So it
-can't be noticed if a failed test, a strip beyond those needed or an instrument in a pack was never
-entered at all.
+can't be noticed if a failed test, a use, a strip beyond those needed or an instrument in a pack was
+never entered at all.
