@@ -1,10 +1,11 @@
 # Notes
 
 ## Open questions
-- Should a use be refused if it names one load, but `packs` has that pack in another load that ran
-  between that one and the use? One of the two entries must be wrong. Today it's accepted: the pack
-  is due for reprocessing, and the visit is traced by the use's own load alone. So the visit isn't
-  listed if only the other load is held.
+- Should a load's strip ever overrule a pack's own `failed` one of the same kind? The ticket has
+  every pack take the load's result, but rules 5 and 8 say that a failed strip is never released,
+  and is due for reprocessing. Today the rules win. If the load's strip is passed or pending, the
+  pack is due for reprocessing, with `the type 4 strip failed`. So a `failed` that was entered by
+  mistake has to be corrected in the pack.
 
 ## Rules that must always hold
 1. A failed machine test holds every load since that machine's last passing test of the same kind.
@@ -22,6 +23,8 @@
 10. An incubating test never releases a pack that wouldn't be released without that test.
 11. A visit is listed if, and only if, it used a pack from a held load.
 12. A used pack is never released until it's been sterilized again.
+13. No pack is released while a strip of its load is failed or unread.
+14. A load's strip counts for no pack from another load.
 
 ## Other rules
 - A held load is due for reprocessing, since a later pass shows that the machine works again, and
@@ -34,6 +37,8 @@
 - `load_tests` may name a kind that the load's machine doesn't list. The pack still needs that pass.
 - A used pack whose load isn't given, or has no record, waits, since it may have been sterilized
   again.
+- A use isn't refused for naming another load than `packs` does, if the one in `packs` started
+  before the use's own, was still running at the time of the use, or has no record.
 - A use that's entered twice gets two lines. Two spellings of a visit's name are two visits.
 - A machine test must give its outcome, or the records are refused.
 - A pass covers the load that it ran in and later ones, and never an earlier one. A test at the very
@@ -42,8 +47,11 @@
   its hold, and the load that the pass at either end ran in is held. An unread test reaches just as
   far.
 - A failed or unread machine test or strip counts even if the tables don't ask for its kind.
-- A failed strip, a damaged wrapping or an instrument that the cycle didn't suit counts against its
-  own pack alone.
+- A pack's own failed strip, a damaged wrapping or an instrument that the cycle didn't suit counts
+  against that pack alone.
+- If a load's strip and a pack's own strip of the same kind both failed, only the load's is given as
+  a reason.
+- A load's strip that's listed twice as failed, or as unread, gets two lines.
 - Limits for pressure and drying are optional, since not every machine prints those readings. One
   that's left out isn't checked, and needs no reading.
 - The most demanding instrument is found for each reading, since one may need the longest time while
