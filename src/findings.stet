@@ -12,6 +12,7 @@ pub type Fault =
   | cycle_unsuited(CycleName, InstrumentName)
   | limit_missed(Miss)
   | strip_failed(StripKind)
+  | load_strip_failed(StripKind)
   | wrapping_damaged(Condition)
   | wrapping_unsuited(CycleName, WrappingName)
   | expired(sterilized: Moment, shelf_days: Days)
@@ -31,6 +32,7 @@ pub type Gap =
   | no_reading(Measure)
   | no_strip(StripKind)
   | strip_pending(StripKind)
+  | load_strip_pending(StripKind)
   | no_wrapping
   | unknown_wrapping(WrappingName)
   | wrapping_unchecked

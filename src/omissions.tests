@@ -127,12 +127,22 @@ test "a limit that the tables leave out asks for no reading" {
   expect limits.min_kpa is none and limits.min_drying_seconds is none
 }
 
-// The fields are found in the JSON, so one that's added later is tried too.
-test "a good pack needs every field of its records, but no list of kits or uses" {
-  source = json.encode(good_records())
-  spare = evidence_fields(source)
+// The fields that a pack is still released without. They're found in the JSON, so one that's added
+// later is tried too.
+fn spare_fields(clinic: records.Records) -> List<Text> {
+  source = json.encode(clinic)
+  evidence_fields(source)
     .filter(path => not released_by(leave_out(path, source), january("08 08:00")).is_empty())
-  expect spare == ["kits", "uses"]
+}
+
+test "a good pack needs every field of its records, but no list of kits, uses or load strips" {
+  expect spare_fields(good_records()) == ["loads.L1.strips", "kits", "uses"]
+}
+
+test "a good pack with no strips of its own needs every field of its load's" {
+  var clinic = good_records()
+  clinic.loads["L1"].strips = replace(edit clinic.packs["P1"].strips, [])
+  expect spare_fields(clinic) == ["packs.P1.strips", "kits", "uses"]
 }
 
 test "no field of the example, left out or null, releases another pack" {

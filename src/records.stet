@@ -51,13 +51,15 @@ pub data Kit { needs: Map<InstrumentName, Count> }
 // sterilized again since, or left the records.
 pub data Use { visit: VisitId, pack: PackId, load: LoadId, at: Moment }
 
-// One run of a sterilizer. `finished` is when drying ended.
+// One run of a sterilizer. `finished` is when drying ended. Its `strips` count for every pack in
+// it.
 pub data Load {
   machine: MachineId,
   cycle: CycleName,
   started: Moment,
   finished: Moment,
   readings: Readings = Readings {},
+  strips: List<Strip> = [],
 } where started <= finished, "can't finish before it starts"
 
 // From the machine's printout. The temperatures and the pressure are those of the holding time. If

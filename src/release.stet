@@ -6,7 +6,7 @@ import ./incubation { Incubation }
 import ./kits { Shortfall }
 import ./load_tests
 import ./machines
-import ./records { KitId, Load, LoadId, MachineTest, Pack, PackId, Records, Use, VisitId }
+import ./records { KitId, Load, LoadId, MachineTest, Pack, PackId, Records, Strip, Use, VisitId }
 import ./slips
 import ./spellings { Lookalikes }
 import ./strips
@@ -42,10 +42,9 @@ pub spec fn is_fit_for_use(id: PackId, pack: Pack, clinic: Records, now: Moment)
   opaque
   not pack.contents.is_empty()
     and pack.condition == :intact
-    and pack.strips.all(strip => strip.outcome == :passed)
-    and strips.has_needed_strips(pack, clinic.tables)
     and pack.load is some(load_id)
     and clinic.loads.get(load_id) is some(load)
+    and strips.has_good_strips(pack, load.strips, clinic.tables)
     and is_good_load(load, pack, clinic, now)
     and not visits.is_used_since(load, id, clinic.uses)
 }
@@ -68,7 +67,9 @@ pub spec fn is_spoiled(id: PackId, pack: Pack, clinic: Records, now: Moment) -> 
     or pack.strips.any(strip => strip.outcome == :failed)
     or (pack.load is some(load_id)
       and clinic.loads.get(load_id) is some(load)
-      and (is_bad_load(load, pack, clinic, now) or visits.is_used_since(load, id, clinic.uses)))
+      and (load.strips.any(strip => strip.outcome == :failed)
+        or is_bad_load(load, pack, clinic, now)
+        or visits.is_used_since(load, id, clinic.uses)))
 }
 
 pub spec fn is_bad_load(load: Load, pack: Pack, clinic: Records, now: Moment) -> Bool {
@@ -251,7 +252,7 @@ fn check_pack(
   claim if is_in_held_load(pack, clinic) { result.has_fault() }
 
   var found = wrappings.check_condition(pack.condition)
-  found.add(strips.check_strips(pack, clinic.tables))
+  found.add(strips.check_strips(pack, strips_of_load(pack, clinic), clinic.tables))
   if pack.contents.is_empty() { found.gaps.push(:no_contents) }
   match pack.load {
     none => found.gaps.push(:no_load)
@@ -265,6 +266,10 @@ fn check_pack(
   }
 
   found
+}
+
+fn strips_of_load(pack: Pack, clinic: Records) -> [Strip] {
+  if pack.load is some(id) and clinic.loads.get(id) is some(load) { load.strips } else { [] }
 }
 
 fn check_load(load: Load, pack: Pack, clinic: Records, doubts: Doubts, now: Moment) -> Findings {

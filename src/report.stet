@@ -125,6 +125,7 @@ fn describe_fault(fault: Fault) -> Text {
     :cycle_unsuited(cycle, instrument) => "cycle {cycle} isn't accepted for {instrument}"
     :limit_missed(miss) => describe_miss(miss)
     :strip_failed(kind) => "the {kind} strip failed"
+    :load_strip_failed(kind) => "the load's {kind} strip failed"
     :wrapping_damaged(condition) => "the wrapping is {condition.name}"
     :wrapping_unsuited(cycle, wrapping) => "cycle {cycle} isn't accepted for wrapping {wrapping}"
     :expired(sterilized, shelf_days) => "expired: sterilized at {tokyo.format(sterilized)}, and keeps for {shelf_days.with_noun("day", "days")}"
@@ -146,6 +147,7 @@ fn describe_gap(gap: Gap) -> Text {
     :no_reading(measure) => "the load has no reading of its {label(measure)}"
     :no_strip(kind) => "no {kind} strip is recorded"
     :strip_pending(kind) => "no result yet for the {kind} strip"
+    :load_strip_pending(kind) => "no result yet for the load's {kind} strip"
     :no_wrapping => "no wrapping is recorded"
     :unknown_wrapping(wrapping) => "wrapping {wrapping} isn't in the tables"
     :wrapping_unchecked => "the wrapping hasn't been checked"

@@ -18,6 +18,7 @@ test describe_fault {
   :held(hold_of(helix("06 08:00", :failed)))   => "held by the failed helix test of machine A at 2027-01-06 08:00"
   :cycle_unsuited("N134", "handpiece")         => "cycle N134 isn't accepted for handpiece"
   :strip_failed("type 5")                      => "the type 5 strip failed"
+  :load_strip_failed("type 4")                 => "the load's type 4 strip failed"
   :wrapping_damaged(:torn)                     => "the wrapping is torn"
   :wrapping_damaged(:wet)                      => "the wrapping is wet"
   :wrapping_damaged(:opened)                   => "the wrapping is opened"
@@ -53,6 +54,7 @@ test describe_gap {
   :no_reading(:pressure)                     => "the load has no reading of its lowest pressure"
   :no_strip("type 5")                        => "no type 5 strip is recorded"
   :strip_pending("type 5")                   => "no result yet for the type 5 strip"
+  :load_strip_pending("type 4")              => "no result yet for the load's type 4 strip"
   :no_wrapping                               => "no wrapping is recorded"
   :unknown_wrapping("foil")                  => "wrapping foil isn't in the tables"
   :wrapping_unchecked                        => "the wrapping hasn't been checked"
