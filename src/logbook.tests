@@ -6,12 +6,13 @@ import random
 import time
 import ./findings { Status }
 import ./records {
-  Kit, KitId, Load, LoadId, MachineTest, Outcome, Pack, PackId, Readings, Records, Use, VisitId,
+  Kit, KitId, Load, LoadId, MachineTest, Outcome, Pack, PackId, Readings, Records, Strip, Use,
+  VisitId,
 }
 import ./release
 import ./report
 import ./samples { clinic_tables, good_pack, good_readings, january }
-import ./tables { CycleName, InstrumentName, Machine, MachineId, Tables, TestKind }
+import ./tables { CycleName, InstrumentName, Machine, MachineId, StripKind, Tables, TestKind }
 
 type Sterilizer = a | b
 
@@ -44,10 +45,15 @@ type Needs = [[Need; 2]; 2]
 data Item { with_handpiece: Bool, flaw: PackFlaw?, kit: Treatment? }
 type Items = List<Item> where it.size <= 3
 
+// A strip that's recorded for a whole load. No instrument needs type 6.
+type StripType = Int where 4 <= it <= 6
+data Indicator { number: StripType, outcome: Outcome }
+type Indicators = List<Indicator> where it.size <= 3
+
 // A load ends so many steps after the one that it starts in, so tests may run during it. One that
 // takes no time has no holding or drying time on record.
 type Steps = Int where 0 <= it <= 3
-data Batch { machine: Sterilizer, lasts: Steps, flaw: LoadFlaw?, items: Items }
+data Batch { machine: Sterilizer, lasts: Steps, flaw: LoadFlaw?, items: Items, strips: Indicators? }
 data Check { machine: Sterilizer, kind: Kind, outcome: Outcome }
 
 type Event = next_day | all_tests_pass(Sterilizer) | one_test(Check) | load(Batch)
@@ -271,10 +277,23 @@ fn Reader.pass(edit self, check: Check, index: Int, at: Moment) {
 
 fn Item.has_handpiece(self) -> Bool { @with_handpiece and @flaw != :no_contents }
 
+fn Batch.strips_showing(self, outcome: Outcome) -> List<Text> {
+  (@strips else []).filter(strip => strip.outcome == outcome).map(strip => "type {strip.number}")
+}
+
+fn Batch.lists(self, number: StripType) -> Bool {
+  (@strips else []).any(strip => strip.number == number)
+}
+
 fn Shelved.faults(self, item: Item) -> List<Text> {
   var faults = @failures.map(title => "held by the failed {title}")
   if item.flaw == :wet { faults.push("the wrapping is wet") }
-  if item.flaw == :failed_strip { faults.push("the type 5 strip failed") }
+  failed_strips = @batch.strips_showing(:failed)
+  faults += failed_strips.map(kind => "the load's {kind} strip failed")
+  if item.flaw == :failed_strip and not failed_strips.has("type 5") {
+    faults.push("the type 5 strip failed")
+  }
+
   if item.has_handpiece() {
     if @batch.flaw == :wrong_cycle { faults.push("cycle N134 isn't accepted for handpiece") }
     if @batch.flaw == :short_hold and @batch.lasts > 0 {
@@ -296,6 +315,7 @@ fn Shelved.faults(self, item: Item) -> List<Text> {
 fn Shelved.gaps(self, item: Item, steps: [Step], policy: Policy) -> List<Text> {
   var gaps = @unread.map(title => "no result yet for the {title}")
   gaps += @untested.map(kind => "no passing {kind.name} test covers the load")
+  gaps += @batch.strips_showing(:pending).map(kind => "no result yet for the load's {kind} strip")
   for kind in Kind.all {
     if item.has_handpiece() and policy.load_tests.has(kind) and not @passed_inside.has(kind) {
       gaps.push("no passing {kind.name} test ran in the load")
@@ -322,10 +342,10 @@ fn Shelved.gaps(self, item: Item, steps: [Step], policy: Policy) -> List<Text> {
     :unlisted_instrument => gaps.push("laser or its category isn't in the tables")
     :no_wrapping => gaps.push("no wrapping is recorded")
     :unchecked => gaps.push("the wrapping hasn't been checked")
-    :unread_strip => gaps.push("no result yet for the type 4 strip")
+    :unread_strip => if not @batch.lists(4) { gaps.push("no result yet for the type 4 strip") }
     :no_strips => {
-      gaps.push("no type 4 strip is recorded")
-      if item.has_handpiece() { gaps.push("no type 5 strip is recorded") }
+      if not @batch.lists(4) { gaps.push("no type 4 strip is recorded") }
+      if item.has_handpiece() and not @batch.lists(5) { gaps.push("no type 5 strip is recorded") }
     }
     :wet | :failed_strip => {}
   }
@@ -451,7 +471,12 @@ fn Batch.record(self, started: Moment, finished: Moment) -> Load {
   }
 
   cycle: CycleName = if @flaw == :wrong_cycle { "N134" } else { "B134" }
-  Load { machine: MachineId(@machine.name), cycle, started, finished, readings }
+  strips = (@strips else []).map(strip => Strip {
+    kind: StripKind("type {strip.number}"),
+    outcome: strip.outcome,
+  })
+
+  Load { machine: MachineId(@machine.name), cycle, started, finished, readings, strips }
 }
 
 // The usual tables, with times that a load of one minute can meet.

@@ -51,8 +51,7 @@ pub data Kit { needs: Map<InstrumentName, Count> }
 // sterilized again since, or left the records.
 pub data Use { visit: VisitId, pack: PackId, load: LoadId, at: Moment }
 
-// One run of a sterilizer. `finished` is when drying ended. Its `strips` count for every pack in
-// it.
+// One run of a sterilizer. `finished` is when drying ended. `strips` count for every pack in it.
 pub data Load {
   machine: MachineId,
   cycle: CycleName,
