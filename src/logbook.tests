@@ -120,8 +120,8 @@ fn time_of(index: Int, steps: [Step]) -> Moment {
 // Packs and loads are numbered in order.
 data Usage { visit: Few, pack: Int, load: Int, step: Int, at: Moment, rank: Few }
 
-// The uses, in the order of the records. Nothing is used until some load has finished.
-fn usages_in(steps: [Step], policy: Policy) -> List<Usage> {
+// Every use, in the order of the records. Nothing is used until some load has finished.
+fn all_usages_in(steps: [Step], policy: Policy) -> List<Usage> {
   if not policy.records_uses { return [] }
   var usages = List<Usage>(), last_steps = List<Int>()
   for index, step in steps {
@@ -146,6 +146,28 @@ fn usages_in(steps: [Step], policy: Policy) -> List<Usage> {
 }
 
 // The model
+
+// The load that a used pack is listed in, if it's another that ran between the use's own and the
+// use.
+fn Usage.rival_load(self, steps: [Step]) -> Int? {
+  var first_steps = List<Int>(), last_steps = List<Int>(), load_of_pack = List<Int>()
+  for index, step in steps {
+    for batch in step.batches {
+      load_of_pack.grow_by(batch.items.size, first_steps.size)
+      first_steps.push(index)
+      last_steps.push(index + batch.lasts)
+    }
+  }
+
+  listed = try load_of_pack.get(@pack)
+  ran_between = first_steps[listed] >= first_steps[@load] and last_steps[listed] <= @step
+  if listed != @load and ran_between { listed } else { none }
+}
+
+// The uses that can be true. Records with any other are refused.
+fn usages_in(steps: [Step], policy: Policy) -> List<Usage> {
+  all_usages_in(steps, policy).filter(usage => usage.rival_load(steps) is none)
+}
 
 fn clock(at: Moment) -> Text { time.format(at + 9h).first_bytes(16).replace("T", " ") }
 
@@ -649,4 +671,25 @@ test "the report lists the visits that used a pack from a recalled load" (
   steps = steps_of(lines)
   expect entries_if_any("Visits to follow up", print_report(steps, policy, needs, seed))
     == read_logbook(steps, policy).follow_ups(steps)
+}
+
+test "a use is refused if the logbook has its pack in a load that ran in between" (
+  lines: Logbook,
+  policy: Policy,
+  needs: Needs,
+  seed: u64,
+) {
+  steps = steps_of(lines)
+  var clinic = records.from_json(write_records(steps, policy, needs, seed))
+  for usage in all_usages_in(steps, Policy { ..policy, records_uses: true }) {
+    rival = usage.rival_load(steps) else continue
+    clinic.uses.push(usage.record())
+    _ = release.assess(clinic, steps[steps.size - 1].at) catch e {
+      expect e == :bad_use(usage.record(), :pack_in_later_load(LoadId("L{rival}")))
+      _ = clinic.uses.pop()
+      continue
+    }
+
+    panic("that use was accepted")
+  }
 }

@@ -198,3 +198,15 @@ test "a use that can't be traced is refused, with its visit and its pack" with s
       == refused(1, `pack Ｐ－１０１ on visit V-11: "Ｐ－１０１" is spelled "P-101" in the packs`)
   })
 }
+
+test "a use that the packs contradict is refused, with both loads" with scenarios {
+  stale = `"visit": "V-1", "pack": "P-104", "load": "A-41", "at": "2027-01-07T18:00:00+09:00"`
+  with_tool(() => {
+    expect run_command(at_opening, input: with_use(stale)) == refused(
+      1,
+      "pack P-104 on visit V-1: it names load A-41, but the packs have it in load B-17, which started no earlier and had finished by then",
+    )
+    expect run_command(at_opening, input: with_use(stale.replace("18:00", "17:59"))).stdout
+      .contains("    - used on visit V-1 at 2027-01-07 17:59\n")
+  })
+}

@@ -59,6 +59,7 @@ fn describe_use_mistake(use: Use, mistake: UseMistake) -> Text {
       "{dated}, but load {use.load} didn't finish until {tokyo.format_exactly(finish)}"
     :in_future => "{dated}, which is after the time of this report"
     :pack_misspelled(listed) => "\"{use.pack}\" is spelled \"{listed}\" in the packs"
+    :pack_in_later_load(other) => "it names load {use.load}, but the packs have it in load {other}, which started no earlier and had finished by then"
   }
 }
 

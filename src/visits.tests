@@ -30,6 +30,29 @@ test "a use is refused a moment before its load finished, or a moment after the 
     == "pack P-090 on visit V-1: it's dated 2027-01-08 08:30:00.000001, which is after the time of this report"
 }
 
+// Whether a use of P-101 from another load is refused. The packs have it in load A-41, which ran
+// from 12:30 to 13:15 on the 7th.
+fn is_refused_from(started: Moment, used: Moment) -> Bool {
+  var clinic = incubating_records()
+  clinic.loads["A-40"] = Load { machine: "A", cycle: "B134", started, finished: started + 30m }
+  clinic.uses = [Use { visit: "V-1", pack: "P-101", load: "A-40", at: used }]
+  _ = release.assess(clinic, january("08 08:30")) catch e {
+    expect e == :bad_use(clinic.uses[0], :pack_in_later_load("A-41"))
+    return true
+  }
+
+  false
+}
+
+test is_refused_from {
+  january("07 09:00"), january("07 15:00")       => true
+  january("07 09:00"), january("07 13:15")       => true
+  january("07 09:00"), january("07 13:15") - 1us => false
+  january("07 09:00"), january("07 11:00")       => false
+  january("07 12:30"), january("07 15:00")       => true
+  january("07 12:30") + 1us, january("07 15:00") => false
+}
+
 // P-101 is in load A-41, which started at 12:30 on the 7th. Load A-40 was that morning's.
 fn findings_after(uses: List<Use>, load: records.LoadId? = "A-41") -> Findings {
   var clinic = Records { ..incubating_records(), uses }
