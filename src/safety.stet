@@ -3,9 +3,10 @@ import ./holds
 import ./incubation { incubates }
 import ./load_tests
 import ./machines
-import ./records { Load, MachineTest, Pack, PackId, Records, Use }
+import ./records { Load, LoadId, MachineTest, Pack, PackId, Records, Strip, Use }
 import ./release { has_bad_record, is_fit_for_use, is_spoiled }
 import ./tables { InstrumentName, TestKind }
+import ./visits
 
 // If the records of some passes are lost, or more failed or unread tests come to light, no pack is
 // released that wasn't before.
@@ -258,4 +259,62 @@ pub proof fn used_packs_need_a_new_load(use: Use, pack: Pack, clinic: Records, n
     and clinic.loads.get(load_id) is some(load)
     and use.at < load.started
     and load.finished <= now
+}
+
+// Whatever the pack's own strips show, and whatever the tables ask for, it isn't released while a
+// strip of its load is failed or unread.
+pub proof fn every_load_strip_must_pass(
+  id: PackId,
+  pack: Pack,
+  strip: Strip,
+  clinic: Records,
+  now: Moment,
+) {
+  require pack.load is some(load_id)
+    and clinic.loads.get(load_id) is some(load)
+    and load.strips.has(strip)
+  require strip.outcome != :passed
+
+  claim not is_fit_for_use(id, pack, clinic, now)
+  claim if strip.outcome == :failed { is_spoiled(id, pack, clinic, now) }
+}
+
+// Whatever its load's strips show, a pack with a failed strip of its own is reprocessed.
+pub proof fn no_load_strip_hides_a_failure(id: PackId, pack: Pack, clinic: Records, now: Moment) {
+  require pack.strips.any(strip => strip.outcome == :failed)
+
+  claim is_spoiled(id, pack, clinic, now) and not is_fit_for_use(id, pack, clinic, now)
+}
+
+// Whatever is recorded of other loads, their strips included, a pack has the same status.
+pub proof fn other_loads_change_nothing(
+  id: PackId,
+  pack: Pack,
+  clinic: Records,
+  loads: Map<LoadId, Load>,
+  now: Moment,
+) {
+  spec changed = Records { ..clinic, loads }
+
+  require if pack.load is some(own) { identical(loads.get(own), clinic.loads.get(own)) }
+
+  claim is_fit_for_use(id, pack, changed, now) == is_fit_for_use(id, pack, clinic, now)
+  claim is_spoiled(id, pack, changed, now) == is_spoiled(id, pack, clinic, now)
+}
+
+// If a pack was used after its held load had finished, naming an older load in the use doesn't hide
+// the visit. The records are refused, or the visit is followed up.
+pub proof fn no_older_load_hides_a_visit(
+  use: Use,
+  pack: Pack,
+  held: Load,
+  clinic: Records,
+  now: Moment,
+) {
+  require clinic.uses.has(use) and identical(clinic.packs.get(use.pack), some(pack))
+  require pack.load is some(load_id) and clinic.loads.get(load_id) == held
+  require holds.is_held(held, clinic.machine_tests) and held.finished <= use.at
+  require if clinic.loads.get(use.load) is some(named) { named.started <= held.started }
+
+  claim has_bad_record(clinic, now) or visits.is_from_held_load(use, clinic)
 }

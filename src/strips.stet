@@ -35,8 +35,17 @@ pub fn check_strips(pack: Pack, load_strips: [Strip], accepted: Tables) -> Findi
 
   missing = missing_kinds(pack, load_strips, accepted)
   var found = Findings { gaps: missing.map(kind => Gap.no_strip(kind)) }
-  for strip in pack.strips {
-    if is_replaced(strip, load_strips) { continue }
+  found.add(check_own_results(pack.strips.filter(own => not is_replaced(own, load_strips))))
+  found.add(check_load_results(load_strips))
+  found
+}
+
+fn check_own_results(strips: [Strip]) -> Findings {
+  claim result.is_clear() == strips.all(strip => strip.outcome == :passed)
+  claim result.has_fault() == strips.any(strip => strip.outcome == :failed)
+
+  var found = Findings {}
+  for strip in strips {
     match strip.outcome {
       :passed => {}
       :failed => found.faults.push(:strip_failed(strip.kind))
@@ -44,7 +53,15 @@ pub fn check_strips(pack: Pack, load_strips: [Strip], accepted: Tables) -> Findi
     }
   }
 
-  for strip in load_strips {
+  found
+}
+
+fn check_load_results(strips: [Strip]) -> Findings {
+  claim result.is_clear() == strips.all(strip => strip.outcome == :passed)
+  claim result.has_fault() == strips.any(strip => strip.outcome == :failed)
+
+  var found = Findings {}
+  for strip in strips {
     match strip.outcome {
       :passed => {}
       :failed => found.faults.push(:load_strip_failed(strip.kind))
