@@ -6,8 +6,9 @@ set -eu
 years=${1:-1}
 
 # With 1, the machines have a weekly spore test too, in that day's first load. The last pack of each
-# load has an implant, and the other nine are used, three to a visit.
-write_history() { awk -v years="$years" -v traced="$1" '
+# load has an implant, and the other nine are used, three to a visit. With a second 1, the
+# strips are on the loads and not the packs. Each day's fourth is unread, and its fifth failed.
+write_history() { awk -v years="$years" -v traced="$1" -v on_loads="${2:-0}" '
 function each_day(part,  year, month, day, date) {
   comma = ""
   for (year = 2027 - years; year < 2027; year++)
@@ -18,6 +19,8 @@ function each_day(part,  year, month, day, date) {
         write(part, "B", date, "passed")
       }
 }
+
+function strips(outcome) { return ",`strips`:[{`kind`:`type 4`,`outcome`:`" outcome "`}]" }
 
 function write(part, machine, date, outcome,  hour, load, pack) {
   if (part == "tests")
@@ -31,13 +34,14 @@ function write(part, machine, date, outcome,  hour, load, pack) {
     if (part == "loads")
       item("`" load "`:{`machine`:`" machine "`,`cycle`:`B134`," \
         "`started`:`" date "T" hour ":00:00+09:00`,`finished`:`" date "T" hour ":45:00+09:00`," \
-        "`readings`:{`lowest_celsius`:134,`highest_celsius`:135,`hold_seconds`:200}}")
+        "`readings`:{`lowest_celsius`:134,`highest_celsius`:135,`hold_seconds`:200}" \
+        (on_loads ? strips(hour == 13 ? "pending" : hour == 14 ? "failed" : "passed") : "") "}")
     if (part == "packs")
       for (pack = 0; pack < 10; pack++)
         item("`" load "/" pack "`:{`contents`:{`mirror`:1" (traced && pack == 9 ? ",`screw`:1" : "") "}," \
           "`load`:`" load "`," \
-          "`wrapping`:`pouch`,`condition`:`intact`,`kit`:`" machine date "`," \
-          "`strips`:[{`kind`:`type 4`,`outcome`:`passed`}]}")
+          "`wrapping`:`pouch`,`condition`:`intact`,`kit`:`" machine date "`" \
+          (on_loads ? "" : strips("passed")) "}")
     if (part == "uses")
       for (pack = 0; pack < 9; pack++)
         item("{`visit`:`V" load "/" pack % 3 "`,`pack`:`" load "/" pack "`,`load`:`" load "`," \
@@ -88,3 +92,11 @@ grep -qxF "Waiting ($((months * 263)))" out
 grep -qxF "Due for reprocessing ($((months * 2530)))" out
 grep -qxF "Incubating machine tests (1)" out
 grep -qxF "Visits to follow up ($((months * 30)))" out
+
+write_history 0 1 > strips.json
+"$PROGRAM" strips.json --at 2027-01-08T08:30:00+09:00 > out
+
+# A month has 56 days' work for a machine, and two of them are held.
+grep -qxF "Released ($((months * 54 * 30)))" out
+grep -qxF "Waiting ($((months * 54 * 10)))" out
+grep -qxF "Due for reprocessing ($((months * (54 * 10 + 100))))" out

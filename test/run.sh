@@ -8,6 +8,8 @@ examples=$(dirname "$0")/../examples
 diff "$examples/morning.txt" out
 "$PROGRAM" "$examples/spores.json" --at 2027-01-08T08:30:00+09:00 > out
 diff "$examples/spores.txt" out
+"$PROGRAM" "$examples/load_strips.json" --at 2027-01-08T08:30:00+09:00 > out
+diff "$examples/load_strips.txt" out
 
 # A file that was cut short gives no report.
 head -n 60 "$examples/morning.json" > cut.json
