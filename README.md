@@ -38,7 +38,7 @@ Replace them with those for your own machines and instruments. A field marked ? 
 | `tables.categories` | `strips`: the kinds that it needs. `cycles`: those that suit it, each with `min_celsius`, `max_celsius`, `min_hold_seconds`, `min_kpa`?, `min_drying_seconds`?. `load_tests`?: the kinds of machine test that must pass in the pack's own load |
 | `tables.wrappings` | `cycles` that suit it, `shelf_days` |
 | `machine_tests`? | `machine`, `kind`, `at` (when it ran, not when it was read), `outcome` |
-| `loads`? | `machine`, `cycle`, `started`, `finished` (when drying ended), `readings`?: `lowest_celsius`?, `highest_celsius`? and `lowest_kpa`? during the holding time, `hold_seconds`?, `drying_seconds`? |
+| `loads`? | `machine`, `cycle`, `started`, `finished` (when drying ended), `readings`?: `lowest_celsius`?, `highest_celsius`? and `lowest_kpa`? during the holding time, `hold_seconds`?, `drying_seconds`?. `strips`?, in the same form as a pack's |
 | `packs`? | `contents`? (a count of each instrument), `load`?, `wrapping`?, `condition`?, `strips`? (each a `kind` and an `outcome`?), `kit`? |
 | `kits`? | `needs`: a count of each instrument |
 | `uses`? | `visit` (a name), `pack`, `load` (the one that the pack was from when it was used), `at` |
@@ -63,6 +63,8 @@ Records that can't be true are refused:
 - **A use must name a load that's on record,** from a machine in the tables. It can't be dated
   before that load finished or after the report. If its pack's id reads the same as one in `packs`,
   it has to be spelled the same.
+- **A use can't contradict `packs`.** It does if `packs` has its pack in another load, which started
+  no earlier than the use's own load and had finished by the time of the use.
 
 A wrong reading that still fits, or a wrong limit that's above zero, can't be noticed either.
 
@@ -71,6 +73,37 @@ since a hold is worked out from them, but drop packs that have left the shelf. T
 with packs × (tests + kits): a year's 33,600 packs took 0.4 s, and five years' took 6 s. With a kit
 for each pack, 2,000 took 0.04 s and 30,000 took 15 s. The year's packs with 30,240 uses
 took 0.6 s.
+
+## One strip for a whole load
+
+Record the strip on the load, as [examples/load_strips.json](examples/load_strips.json) does:
+
+    "A-42": { "machine": "A", …, "strips": [{ "kind": "type 4", "outcome": "failed" }] }
+
+Every pack in that load takes its result, so a pack's own entry of that kind can be left out, or left
+`pending`. The report, [examples/load_strips.txt](examples/load_strips.txt), has a load with each
+outcome:
+
+    Released (2)
+      P-101
+      P-102
+
+    Waiting (1)
+      P-105
+        - no result yet for the load's type 4 strip
+
+    Due for reprocessing (2)
+      P-103
+        - the type 4 strip failed
+      P-104
+        - the load's type 4 strip failed
+
+**A pack's own `failed` strip still counts.** P-103 is due for reprocessing, though its load's strip
+passed.
+
+If a load lists a kind twice, both count. A failed or unread one counts even if the tables don't ask
+for its kind. Kinds that the load doesn't list are judged from the pack's own strips. A load's strip
+isn't a machine test, so it holds no other load and lists no visit.
 
 ## Spore tests, implants and uses
 
@@ -140,18 +173,24 @@ These hold for every answer from `assess`:
 - Every pack has exactly one status.
 - A pack is released if, and only if, its whole chain of evidence is there and good
   (`is_fit_for_use` in src/release.stet). It has contents, all in the tables. Its load has finished,
-  in a cycle that met every limit of every instrument in the pack. Its strips are all there and
-  passed. Its wrapping is intact, suited the cycle and hasn't expired. Its machine had a current
-  pass of each kind, and each of its instruments' `load_tests` passed in the load. No failed test
-  stands against the load, and no unread one unless it's incubating. The pack hasn't been used
-  since the load started.
+  in a cycle that met every limit of every instrument in the pack. Each kind of strip that it needs
+  is on it or on its load. All of the load's strips passed, and so did all of its own, except that
+  one may be unread if the load has that kind. Its wrapping is intact, suited the cycle and hasn't
+  expired. Its machine had a current pass of each kind, and each of its instruments' `load_tests`
+  passed in the load. No failed test stands against the load, and no unread one unless it's
+  incubating. The pack hasn't been used since the load started.
 - Whatever its readings say, a released pack's load has time between `started` and `finished` for
   the holding and drying that each of its instruments needs. Whatever the tables say, it has a
   holding time and a lowest temperature that are above zero.
 - A pack is due for reprocessing if, and only if, something on record counts against it
-  (`is_spoiled`). Its load is held, a strip failed, its wrapping is damaged or expired, its cycle
-  isn't listed for the wrapping or for one of its instruments, a reading missed a limit, or it has
-  been used since its load started. Every other pack that isn't released is waiting.
+  (`is_spoiled`). Its load is held, a strip of its own or of its load failed, its wrapping is
+  damaged or expired, its cycle isn't listed for the wrapping or for one of its instruments, a
+  reading missed a limit, or it has been used since its load started. Every other pack that isn't
+  released is waiting.
+- No pack is released while a strip of its load is failed or unread. A pack with a failed strip of
+  its own is due for reprocessing, whatever its load's strips show.
+- A load's strip counts for no pack from another load: a pack has the same status whatever strips
+  the other loads have.
 - A failed machine test makes a pack from that machine due for reprocessing, unless a pass of the
   same kind came between the failure and the pack's load. Whatever date it's given, that includes
   each load that ran between the passes listed above it and those listed below it.
@@ -165,6 +204,8 @@ These hold for every answer from `assess`:
 - A pack that has been used is released only from another load, which started after the use.
 - A visit is listed if, and only if, one of its uses names a held load. It's listed with just those
   uses, in the order of the records. The order of the visits is only tested.
+- If `packs` has a pack in a held load that had finished when the pack was used, naming an older load
+  in the use doesn't hide the visit. The records are refused, or the visit is listed.
 - Each failed test is listed once, with the last pass before it and the first pass after it, of the
   same kind on the same machine. Nothing else is listed as a hold, and every pack from a load that
   a listed hold covers is due for reprocessing.
@@ -194,8 +235,8 @@ The proofs begin at a `Records` and end at an `Assessment`, and they don't cover
 - **The reasons and the printed report.** Each reason's wording has a test. Generated logbooks go in
   as JSON, and the printed statuses, reasons, kits, failed tests, incubating tests and visits are
   compared with a separate model's. They have up to three packs to a load, events at the same time,
-  tests during a load, uses, and their own incubation days and load tests, but one set of limits and
-  a fixed list of flaws.
+  tests during a load, strips on loads, uses, and their own incubation days and load tests, but one
+  set of limits and a fixed list of flaws.
 - **The command,** with each of its exit codes, and the built program on a year's records.
 - **Using the library from another project.**
 
