@@ -80,9 +80,9 @@ Record the strip on the load, as [examples/load_strips.json](examples/load_strip
 
     "A-42": { "machine": "A", …, "strips": [{ "kind": "type 4", "outcome": "failed" }] }
 
-Every pack in that load takes its result, so a pack's own entry of that kind can be left out, or left
-`pending`. The report, [examples/load_strips.txt](examples/load_strips.txt), has a load with each
-outcome:
+Every pack in that load takes its result, so a pack's own entry of that kind can be left out, or
+left `pending`. The report, [examples/load_strips.txt](examples/load_strips.txt), has a load with
+each outcome:
 
     Released (2)
       P-101
@@ -204,8 +204,8 @@ These hold for every answer from `assess`:
 - A pack that has been used is released only from another load, which started after the use.
 - A visit is listed if, and only if, one of its uses names a held load. It's listed with just those
   uses, in the order of the records. The order of the visits is only tested.
-- If `packs` has a pack in a held load that had finished when the pack was used, naming an older load
-  in the use doesn't hide the visit. The records are refused, or the visit is listed.
+- If `packs` has a pack in a held load that had finished when the pack was used, naming an older
+  load in the use doesn't hide the visit. The records are refused, or the visit is listed.
 - Each failed test is listed once, with the last pass before it and the first pass after it, of the
   same kind on the same machine. Nothing else is listed as a hold, and every pack from a load that
   a listed hold covers is due for reprocessing.
