@@ -1,0 +1,76 @@
+# Reviews
+
+## 2027-01-08, after "Record a strip once for the whole load"
+
+One bug was found, in ids that read the same. None was found in a load's strips or the new refusal.
+
+### What was tried
+- The 24 given cases print the expected reports.
+- 10,000 random clinics were compared with a separate model, written for this review, on statuses,
+  kits, visits, due days and contradicted uses. They had many ties, mixed offsets, and strips on both
+  loads and packs. None differed.
+- Odd JSON: repeated keys, nulls, exponents, extreme numbers and years, a byte order mark, UTF-16,
+  two documents, and a file cut at each byte. Each was read rightly or refused, and none panicked.
+- Tokyo's midnight for shelf life and incubation, about 40 pairs of spellings, bad options, a linked
+  file, the report piped back in, and the library from another project.
+- Five years' tests, loads and 182,500 uses, with 3,000 packs on the shelf, took 1 s.
+
+Each input below is a change to examples/morning.json, run with `--at 2027-01-08T08:30:00+09:00`,
+unless it names another example.
+
+### Bug: some ids that read the same count as different, so a used or held pack is released
+NOTES.md says that ids which differ only in width, the kind of dash or a separately typed accent
+count as a repeated id. README.md says that a use has to spell such an id as `packs` does. These
+pairs get through:
+
+| First | Second | They differ in |
+|-|-|-|
+| `P〜101` (U+301C) | `P～101` (U+FF5E) | the wave dash, as a Mac and Windows type it |
+| `ガーゼ1` | `カ゛ーセ゛1` (U+309B) | a separately typed accent |
+| `P-101` | `P﹣101` (U+FE63), `P﹘101` (U+FE58), `P⁃101` (U+2043), `P─101` (U+2500) | the dash |
+| `¥1` | `￥1` (U+FFE5) | width |
+
+- **A used pack is released.** Name P-101 by the first spelling, and add a use with the second:
+  `"uses": [{ "visit": "V-1", "pack": "P～101", "load": "A-41", "at": "2027-01-07T15:00:00+09:00" }]`.
+  The records should be refused, as they are for `P-101` and `Ｐ－１０１`. The program exited with 0,
+  listed the pack as released, and didn't mention the use (rule 12).
+- **One pack has two statuses.** Name P-101 by the first spelling and P-104 by the second. The
+  records should be refused. The program listed one as released, and the other as held (rule 4).
+- **A failed test holds nothing.** Rename machine B to `B～1`, list `B〜1` in the tables too, and put
+  the failed test on `B〜1`. The records should be refused. The program released P-104 (rule 1).
+
+### For the owner to decide
+Each of these was seen, and follows the rules as they're written, but could hurt a patient or a user.
+
+1. **Should a use whose pack isn't in `packs` be pointed out?** A use of `p-101` or `P- 101` from
+   A-41 is taken for a pack that has left the shelf. P-101 is released, with no warning. It isn't
+   clear whether the space in `P- 101` is one of the "spare spaces" in NOTES.md. If it is, that's part
+   of the bug.
+2. **Should more visits be followed up?** None is listed for these uses:
+   - P-104 in examples/load_strips.json, whose load's strip failed. The ticket asks for that.
+   - P-102, whose holding time was too short.
+   - P-101 on two visits, at 15:00 and 16:00, both from A-41. The second visit had a used pack.
+3. **Should a use be refused if its pack was in a running load?** A use of P-104 from A-41, at 17:30
+   on the 7th, is accepted, though `packs` has it in the held B-17 from 17:00 to 18:00. No visit is
+   listed. At 18:30 it's refused, but dropping P-104 from `packs`, as README.md advises once a pack
+   has left the shelf, ends the refusal, and again no visit is listed.
+4. **Should an overdue test be listed?** Make B's failed test `pending`, and replace P-104 by a use of
+   it from B-17. The report mentions neither the test nor the visit. An unread test is listed while it
+   incubates, but once it's overdue it shows only under the packs that it keeps waiting.
+5. **Should a load's times be checked against its machine's other loads, or a longest cycle?**
+   - A-41 on the 6th waits for a helix test. With `finished` mistyped as the 7th, the load lasts 25
+     hours, the next morning's pass covers it, and P-101 is released.
+   - In examples/spores.json, pass the second spore test, and move the implant to another load of
+     machine A, from 12:00 to 14:00. It overlaps A-41, the test counts for both, and it's released.
+6. **Should a failure that's older than every other record be pointed out?** Date B's failure 2026
+   for 2027, and list it above B's pass, as a refusal's "oldest first" suggests. P-104 is released.
+7. **Should a failure of a kind that the machine doesn't list be refused?** A failed `Helix` test of
+   A on 2026-12-01 holds all of A's loads, however many `helix` tests pass afterwards.
+8. **Should a pack's own failed strip cast doubt on its load?** In examples/load_strips.json, P-101
+   is released from the load in which P-103's strip failed. For P-103 itself, see the open question
+   in NOTES.md. Reprocessing it is the safe choice.
+9. **Should pressure and drying limits be required?** With both left out of `hollow`, P-102 is
+   released from a load with 220 s of holding, 0 kPa and no drying.
+10. **Do kits need to be faster?** README.md gives 15 s for 30,000 packs with a kit each. That's so
+    with one instrument to a kit, but with eight it took 62 s. It matters only if old packs and kits
+    are kept, since 3,000 took 0.2 s.
