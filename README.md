@@ -168,61 +168,89 @@ follow up with its uses from held loads. Records can't be built with incubation 
 
 ## What's proved
 
-These hold for every answer from `assess`:
+These hold for every answer from `assess`. **They match ids exactly.** So a use that's entered for
+`p-101` doesn't count against `P-101`, which can still be released. Ids that read the same, such as
+`P-1` and `Ｐ－１`, are refused, but which ones do is only tested, and [REVIEWS.md](REVIEWS.md) lists
+some that get through.
+
+**Statuses**
 
 - Every pack has exactly one status.
-- A pack is released if, and only if, its whole chain of evidence is there and good
-  (`is_fit_for_use` in src/release.stet). It has contents, all in the tables. Its load has finished,
-  in a cycle that met every limit of every instrument in the pack. Each kind of strip that it needs
-  is on it or on its load. All of the load's strips passed, and so did all of its own, except that
-  one may be unread if the load has that kind. Its wrapping is intact, suited the cycle and hasn't
-  expired. Its machine had a current pass of each kind, and each of its instruments' `load_tests`
-  passed in the load. No failed test stands against the load, and no unread one unless it's
-  incubating. The pack hasn't been used since the load started.
-- Whatever its readings say, a released pack's load has time between `started` and `finished` for
-  the holding and drying that each of its instruments needs. Whatever the tables say, it has a
-  holding time and a lowest temperature that are above zero.
-- A pack is due for reprocessing if, and only if, something on record counts against it
-  (`is_spoiled`). Its load is held, a strip of its own or of its load failed, its wrapping is
-  damaged or expired, its cycle isn't listed for the wrapping or for one of its instruments, a
-  reading missed a limit, or it has been used since its load started. Every other pack that isn't
-  released is waiting.
-- No pack is released while a strip of its load is failed or unread. A pack with a failed strip of
-  its own is due for reprocessing, whatever its load's strips show.
-- A load's strip counts for no pack from another load: a pack has the same status whatever strips
-  the other loads have.
-- A failed machine test makes a pack from that machine due for reprocessing, unless a pass of the
-  same kind came between the failure and the pack's load. Whatever date it's given, that includes
-  each load that ran between the passes listed above it and those listed below it.
-- A machine test with no result yet keeps the same packs from being released, unless it's
-  incubating, which none is for more than 30 days. So leaving results unread releases no pack that
-  reading them wouldn't, unless one is a failure that's still incubating.
-- Each pack has the same status with an incubating test as without it. Just those tests are listed
-  as incubating, in the order of the records. The day that's given as due is only tested.
-- A pack that needs a kind of test in its load isn't released while that machine's tests of that
-  kind, from the load's start on, are all unread.
-- A pack that has been used is released only from another load, which started after the use.
-- A visit is listed if, and only if, one of its uses names a held load. It's listed with just those
-  uses, in the order of the records. The order of the visits is only tested.
-- If `packs` has a pack in a held load that had finished when the pack was used, naming an older
-  load in the use doesn't hide the visit. The records are refused, or the visit is listed.
+- A pack is released if, and only if, all of this is so (`is_fit_for_use` in src/release.stet):
+  - It has contents, all in the tables.
+  - Its load has finished, in a cycle that met every limit of every instrument in the pack.
+  - Each kind of strip that it needs is on it or on its load. All of the load's strips passed. So
+    did all of its own, except that one may be unread if the load has that kind.
+  - Its wrapping is intact, suited the cycle and hasn't expired.
+  - Its machine had a current pass of each kind, and each of its instruments' `load_tests` passed in
+    the load.
+  - No failed test stands against the load, and no unread one unless it's incubating.
+  - It hasn't been used since the load started.
+- A pack is due for reprocessing if, and only if, any of this is so (`is_spoiled`):
+  - Its load is held.
+  - A strip of its own or of its load failed.
+  - Its wrapping is damaged or expired.
+  - Its cycle isn't listed for the wrapping or for one of its instruments, or a reading missed a
+    limit.
+  - It has been used since its load started.
+- Every other pack is waiting.
+- Whatever its readings say, a released pack's load lasted long enough for the holding and drying
+  that each of its instruments needs. Whatever the tables say, the load's holding time and lowest
+  temperature are above zero.
+- No pack becomes released by losing the record of a machine's pass, by having more kinds of
+  instrument packed with its own, or by sitting on the shelf once its load has finished.
+- A pack that's due for reprocessing stays so as time passes. Once its load has started, testing the
+  machine again doesn't change that. But a pass that ran between the load and the failure, and is
+  only read or entered later, does lift the hold.
+
+**Strips**
+
+- No pack is released while a strip of its load is failed or unread.
+- A pack with a failed strip of its own is due for reprocessing, whatever its load's strips show.
+- A load's strip counts for no pack from another load.
+
+**Machine tests**
+
+- A failed test makes a pack from that machine due for reprocessing, unless a pass of the same kind
+  came between the failure and the pack's load.
+- A wrong date can't hide a failure that's listed in its true place among that machine's tests of
+  its kind. The records are refused, or it still holds each load between the passes above and below
+  it. One that's also listed in the wrong place can hold the wrong loads.
 - Each failed test is listed once, with the last pass before it and the first pass after it, of the
   same kind on the same machine. Nothing else is listed as a hold, and every pack from a load that
   a listed hold covers is due for reprocessing.
-- No pack becomes released by losing the record of a machine's pass, by having more kinds of
-  instrument packed with its own, or by sitting on the shelf once its load has finished.
-- A pack that's due for reprocessing stays so as time passes, and if its machine is tested again
-  after its load started and after the tests on record.
+- While a test is unread, no pack that its failure would hold is released, unless the test is
+  incubating. None incubates for more than 30 days.
+- Leaving results unread releases no pack that reading them wouldn't, unless one is a failure that's
+  still incubating.
+- Each pack has the same status with an incubating test as without it. Just those tests are listed
+  as incubating, in the order of the records. The day that's given as due is only tested.
+- A pack that needs a test in its own load, such as an implant, isn't released while that test is
+  unread, even if it's incubating, unless another of that kind passed in the load.
+
+**Uses and kits**
+
+- A pack that has been used is released only from another load, which started after the use.
+- A visit is listed if, and only if, one of its uses names a held load. It's listed with just those
+  uses, in the order of the records. The order of the visits is only tested.
+- Naming an older load in a use doesn't hide the visit, as long as `packs` has the pack in the held
+  load, and that load had finished by the time of the use. The records are refused, or the visit is
+  listed. Once the pack's entry is dropped or replaced, that mistake can't be noticed.
 - A kit is listed as incomplete if, and only if, its released packs don't supply all that it needs.
   It's listed with exactly how many of each instrument it lacks, and which of its packs aren't
   released.
 
-`assess` refuses the records if, and only if, a machine test is on an unknown machine or in the
-future, tests are out of order, a load's readings don't fit in it, a limit is zero or less, a pack
-names an unlisted kit, two machines, loads, packs or kits have ids that read the same, a machine has
-incubation days for a kind that it doesn't list, or a use has one of the mistakes above. That holds
-for records that are built without JSON too. Which spellings read the same is only tested, and so is
-what a refusal says.
+**Refusals**
+
+`assess` refuses the records if, and only if, they have one of the mistakes under "Records that
+can't be true", or one of these:
+
+- A machine test is on an unknown machine, or in the future.
+- A pack names an unlisted kit.
+- Two machines, loads, packs or kits have ids that read the same.
+
+That holds for records that are built without JSON too. Incubation days outside 1 to 30 never reach
+`assess`, since such records can't be read or built. What a refusal says is only tested.
 
 ## What's only tested
 
