@@ -74,3 +74,79 @@ Each of these was seen, and follows the rules as they're written, but could hurt
 10. **Do kits need to be faster?** README.md gives 15 s for 30,000 packs with a kit each. That's so
     with one instrument to a kit, but with eight it took 62 s. It matters only if old packs and kits
     are kept, since 3,000 took 0.2 s.
+
+## 2027-01-08, a second look
+
+The code hasn't changed since the review above, so its bug and its questions stand. This one found
+more ids that get through, and a small bug in a load with some of its readings left out.
+
+### What was tried
+- 2,000 packs with random tables, readings and ties were compared with a separate model, on the
+  wording and order of a cycle's reasons, and on which instrument is named. None differed.
+- Each field of the three examples was left out, or replaced by one of seven wrong values. Times,
+  outcomes and readings were written in about 50 odd ways. None panicked. A pack was newly released only
+  where the change removed a demand or what was known against it.
+- The messages for 21 slips, in files with LF, CRLF or no line breaks. Shift JIS is refused.
+- Slow pipes, closed streams, a full disk, Japanese file names and another time zone.
+- The library, from another project. Records that are saved as JSON read back the same.
+- A year's 36,500 packs and 32,850 uses took 0.4 s, or 0.7 s with eight implants to a pack. Ten
+  years of four machines (108 MB), with 3,000 packs on the shelf, took 5 s.
+
+The inputs are given as in the review above.
+
+### Bug: two more invisible characters make an id count as different, so a used pack is released
+This is of a kind with the bug above, but that one lists only characters that can be seen. NOTES.md
+says that ids which differ only in invisible characters count as a repeated id, and that a name has
+to start with a visible character. U+2800, the blank Braille cell, gets past both rules. So does
+U+FFFC, which pasted rich text can leave behind, and which many fonts don't draw. Both are rare.
+
+- **A used pack is released.** Add
+  `"uses": [{ "visit": "V-1", "pack": "P-101\u2800", "load": "A-41", "at": "2027-01-07T15:00:00+09:00" }]`.
+  The records should be refused, as they are with `\u200b`. The program exited with 0, and released
+  P-101 (rule 12).
+- **One pack has two statuses.** Rename P-101 to `P-104\u2800`. The records should be refused. The
+  report showed P-104 both as released and as held (rule 4).
+- **A pack has no id that can be seen.** Rename P-101 to `\u2800`. The records should be refused. The
+  report had `Released (1)` above a blank line.
+
+### Bug: a load that's known to be too cold or too hot leaves its packs waiting
+Give A-41 `"readings": { "highest_celsius": 100 }`, as for a cycle that stopped before it was hot
+enough. Its instruments need at least 134 °C, so its packs should be due for reprocessing. Rule 8
+says so if something is known against a pack, even with other evidence missing, and README.md says
+that nothing is known against a waiting one.
+
+The program listed P-101, P-102 and P-103 as waiting, with reasons such as `the load has no reading
+of its lowest temperature`. The 100 °C isn't in the report. They also wait with
+`{ "lowest_celsius": 160 }`, where 137 °C is the most allowed, and with no readings in a load that
+finished at 12:31, too soon for 180 s of holding. Nothing is wrongly released, but staff are sent to
+look for readings that can't release the packs.
+
+### For the owner to decide
+Each of these was seen, and follows the rules as they're written.
+
+11. **Should the message for a time with no offset suggest `+09:00`?** It says `must be a date and
+    time, such as 2026-01-02T03:04:05Z`, and copying that `Z` moves a Tokyo time by nine hours. Let
+    B's only tests be a failure at 08:00 and a pass at 12:00 on the 7th, and run B-17 from 09:00 to
+    10:00. With `+09:00` on the load's times P-104 is held, and with `Z` it's released.
+12. **Should a pass limit the hold of a failure in the same load?** In examples/spores.json, replace
+    the pending test by a pass at 12:39 and a failure at 12:40, as for two vials in A-41. Move P-101
+    to a load of machine A on the 6th. It's released, though it's held if both tests say 12:40.
+13. **Should a visit be listed if `packs` has its pack in a held load?** Add a good load A-42, from
+    17:05 to 17:50 on the 7th, and a use of P-104 from it at 18:30. P-104 is shown as both held and
+    used, but no visit is listed. If P-104's own load is mistyped as `Ｂ-17` and the use names A-41,
+    it only waits, and the report doesn't mention the use.
+14. **Should a pass be believed before its test could have been read?** In examples/spores.json,
+    pass the second spore test, and drop the uses and B's failure. At 13:15 on the 7th, 35 minutes
+    into a test that takes 3 days to read, the implant is released.
+15. **Should instruments and wrappings whose names read the same be refused?** List `ハンドピース` as
+    hollow and `ﾊﾝﾄﾞﾋﾟｰｽ` as solid, and make P-102's handpiece the second. It's released after 200 s.
+    Likewise `"pouch"` and `"pouch "` can have different shelf lives.
+16. **Should unlikely limits and readings be pointed out?** P-102 is released if hollow's
+    `min_hold_seconds` is 3.5, in minutes by mistake, or if A-41's `hold_seconds` is 1800 for 180.
+17. **Should a mistake in the JSON name its pack or load?** The message has `*` for the id. A repeated
+    pack gives `"packs.*, line 68": appears twice`, which is where its entry ends. In a file with no
+    line breaks, like the given cases, it's just `"packs.*": appears twice`, even among 3,000 packs,
+    and there's no report until someone finds it.
+18. **Should README.md tell callers to read JSON only with `from_json`?** `json.decode<Records>` works
+    too, but skips a misspelled field. With `use` for `uses` in examples/spores.json, the used P-102
+    is released and V-2 isn't listed.
