@@ -1,11 +1,7 @@
 # Notes
 
 ## Open questions
-- Should a load's strip ever overrule a pack's own `failed` one of the same kind? The ticket has
-  every pack take the load's result, but rules 5 and 8 say that a failed strip is never released,
-  and is due for reprocessing. Today the rules win. If the load's strip is passed or pending, the
-  pack is due for reprocessing, with `the type 4 strip failed`. So a `failed` that was entered by
-  mistake has to be corrected in the pack.
+None.
 
 ## Rules that must always hold
 1. A failed machine test holds every load since that machine's last passing test of the same kind.
@@ -13,7 +9,8 @@
 3. Missing evidence never releases a pack, and that includes the result of a machine test, unless
    the test is still incubating.
 4. Every pack has exactly one status.
-5. A pack with a failed strip, or with damaged or expired wrapping, is never released.
+5. A pack with a failed strip, or with damaged or expired wrapping, is never released. A load's
+   strip never overrules a pack's own failed one.
 6. A pack whose evidence is all there, and all good, is released.
 7. A kit is reported as incomplete unless released packs supply everything that it needs.
 8. A pack is due for reprocessing if something is known against it, and never just because evidence
