@@ -210,3 +210,20 @@ test "a use that the packs contradict is refused, with both loads" with scenario
       .contains("    - used on visit V-1 at 2027-01-07 17:59\n")
   })
 }
+
+test "a use that spells its pack's id another way is refused" with scenarios {
+  id = each("p-101", "P- 101", "p- 101", "P─101", "P-101\u{2800}")
+  use = `"visit": "V-1", "pack": "` + id + `", "load": "A-41", "at": "2027-01-07T15:00:00+09:00"`
+  with_tool(() => {
+    expect run_command(at_opening, input: with_use(use))
+      == refused(1, "pack {id} on visit V-1: \"{id}\" is spelled \"P-101\" in the packs")
+  })
+}
+
+test "a pack that's listed under two spellings is refused" with scenarios {
+  (first, second) = each(("P〜101", "P～101"), ("ガーゼ〜101", "カ゛─セ゛～101\u{2800}"))
+  with_tool(() => {
+    expect run_command(at_opening, input: morning.replace("P-101", first).replace("P-104", second))
+      == refused(1, "\"{first}\" is listed again as \"{second}\"")
+  })
+}
