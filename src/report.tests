@@ -82,6 +82,8 @@ table Unseen       | char: Char {
   soft_hyphen      | '\u{ad}'
   byte_order_mark  | '\u{feff}'
   hangul_filler    | '\u{3164}'
+  braille_blank    | '\u{2800}'
+  object_mark      | '\u{fffc}'
 }
 
 type Keystroke = unseen(Unseen) | other(Char)

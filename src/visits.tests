@@ -15,7 +15,8 @@ fn refusal(use: Use) -> Text? {
 test refusal {
   use_of("V-1", "P-101", "A-41", "07 13:15")       => none
   use_of("V-1", "P-090", "A-41", "08 08:30")       => none
-  use_of("V-1", "p-101", "A-41", "07 15:00")       => none
+  use_of("V-1", "P101", "A-41", "07 15:00")        => none
+  use_of("V-1", "p-101", "A-41", "07 15:00")       => `pack p-101 on visit V-1: "p-101" is spelled "P-101" in the packs`
   use_of("V-10", "P-090", "B-71", "07 18:30")      => "pack P-090 on visit V-10: load B-71 has no record"
   use_of("V-1", "P-090", "C-1", "07 18:30")        => "pack P-090 on visit V-1: load C-1 ran in machine C, which isn't in the tables"
   use_of("V-11", "Ｐ－１０１", "A-41", "07 15:00") => `pack Ｐ－１０１ on visit V-11: "Ｐ－１０１" is spelled "P-101" in the packs`
