@@ -22,6 +22,7 @@ None.
 12. A used pack is never released until it's been sterilized again.
 13. No pack is released while a strip of its load is failed or unread.
 14. A load's strip counts for no pack from another load.
+15. No pack is judged from records that have two spellings of its id, as README.md defines them.
 
 ## Other rules
 - A held load is due for reprocessing, since a later pass shows that the machine works again, and
@@ -60,9 +61,9 @@ None.
   needs nothing is always complete.
 - Names match exactly, so `A` and full-width `Ａ` differ. They may be in any language, but have to
   start with a visible character, and have no control characters.
-- Two machines, loads, packs or kits whose ids differ only in width, spare spaces, invisible
-  characters, the kind of dash or a separately typed accent count as a repeated id. Ids that differ
-  in case, or in letters of different alphabets, don't.
+- Where ids are checked for reading the same, case is folded by Unicode's rules, so `ß` reads as
+  `SS`. A digit is 0 to 9 in any script, so `①` and `一` aren't. An invisible character isn't a
+  space, and doesn't keep two digits apart.
 - An unknown load, instrument, category or wrapping, or a load's unknown machine, leaves a pack
   waiting. A cycle that isn't listed for one of its instruments, or its wrapping, is a fault.
 - The records are refused whole if a machine test is on an unknown machine or dated after the time

@@ -74,6 +74,23 @@ with packs × (tests + kits): a year's 33,600 packs took 0.4 s, and five years' 
 for each pack, 2,000 took 0.04 s and 30,000 took 15 s. The year's packs with 30,240 uses
 took 0.6 s.
 
+## Ids that read the same
+
+The records are refused if two machines, loads, packs or kits have ids that read the same, or if a
+use spells a listed pack's id another way. Ids read the same if they differ only in these:
+
+- Case, as in `p-101` and `P-101`.
+- Spaces, except that digits with space between them stay apart. So `P- 101` reads as `P-101`, but
+  `P-1 11`, `P-11 1` and `P-111` are three ids.
+- Width, as in `Ｐ－１` and `P-1`, or `￥` and `¥`.
+- The dash. U+2010 to U+2015, U+2043, U+2212, U+2500, U+FE58, U+FE63 and `ー` read as `-`, and `〜`
+  reads as `～`.
+- A separately typed accent, as in `カ゛` and `ガ`.
+- Invisible characters, including U+2800 and U+FFFC. No name may start with one.
+
+**Other near misses are different ids,** such as `P101`, `P-1O1`, or a letter from another alphabet.
+A use of `P101` is taken for a pack that has left the shelf, and `P-101` can still be released.
+
 ## One strip for a whole load
 
 Record the strip on the load, as [examples/load_strips.json](examples/load_strips.json) does:
@@ -169,9 +186,8 @@ follow up with its uses from held loads. Records can't be built with incubation 
 ## What's proved
 
 These hold for every answer from `assess`. **They match ids exactly.** So a use that's entered for
-`p-101` doesn't count against `P-101`, which can still be released. Ids that read the same, such as
-`P-1` and `Ｐ－１`, are refused, but which ones do is only tested, and [REVIEWS.md](REVIEWS.md) lists
-some that get through.
+`P101` doesn't count against `P-101`, which can still be released. Ids that read the same, such as
+`P-1` and `ｐ－１`, are refused, but which ones do is only tested.
 
 **Statuses**
 
@@ -259,7 +275,8 @@ The proofs begin at a `Records` and end at an `Assessment`, and they don't cover
 - **Reading the JSON, and its defaults.** Each field of a released pack's evidence is left out in
   turn, and the pack has to wait or the records be refused. No field of the example's evidence, left
   out or null, releases another pack.
-- **Ids that read the same,** such as `P-1` and `Ｐ－１`, on generated pairs of spellings.
+- **Ids that read the same,** such as `P-1` and `Ｐ－１`, on generated pairs of spellings, and on
+  each of Unicode's capital letters, spaces and width forms.
 - **The reasons and the printed report.** Each reason's wording has a test. Generated logbooks go in
   as JSON, and the printed statuses, reasons, kits, failed tests, incubating tests and visits are
   compared with a separate model's. They have up to three packs to a load, events at the same time,

@@ -527,7 +527,7 @@ fn Usage.record(self) -> Use {
 }
 
 fn write_records(steps: [Step], policy: Policy, needs: Needs, seed: u64) -> Text {
-  var clinic = Records { tables: quick_tables() }
+  var clinic = Records { tables: Tables { ..quick_tables(), machines: Map() } }
   clinic.tables.categories["hollow"].load_tests = policy.load_tests.map(kind => TestKind(kind.name))
   for machine in Sterilizer.all {
     var entry = Machine { tests: Map.of_pairs([("helix", 1), ("spore", 3)]) }

@@ -8,8 +8,13 @@ pub type Name<T> = distinct Text
 fn is_name(text: Str) -> Bool {
   first = text.chars.first() else return false
   not first.is_space()
-    and not unicode.is_default_ignorable(first)
+    and not is_invisible(first)
     and not text.chars.any(char => char.is_unsafe_to_print())
+}
+
+// Unicode's own list leaves out the blank Braille cell, and the mark left by a pasted object.
+pub fn is_invisible(char: Char) -> Bool {
+  unicode.is_default_ignorable(char) or char is '\u{2800}' | '\u{fffc}'
 }
 
 test is_name {

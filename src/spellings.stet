@@ -47,25 +47,54 @@ pub fn Index.other_spelling(self, id: Name<T>) -> Name<T>? {
   (try @groups.get(as_read(id))).first_where(other => other != id)
 }
 
-// Leaves out width, spare spaces, invisible characters, the choice of dash, and whether an accent
-// was typed separately. Case stays, since a reader can see it.
+// Leaves out case, width, spaces, invisible characters, the choice of dash, and whether an accent
+// was typed separately. One space stays between two digits, since 1 11 isn't 11 1.
 fn as_read<T>(id: Name<T>) -> Text {
-  var plain = ""
-  for char in Str(id).chars {
-    if is_dash(char) {
-      plain.push('-')
-    } else if is_width_form(char) {
-      // NFKC on the whole id would go too far, and take 1① for 11.
-      plain.add(unicode.nfkc("{char}"))
-    } else if not unicode.is_default_ignorable(char) {
+  var plain = "", follows_digit = false, follows_space = false
+  for typed in Str(id).chars {
+    if typed.is_space() {
+      follows_space = true
+    } else if not names.is_invisible(typed) {
+      char = usual_mark(usual_width(typed))
+      is_digit = unicode.is_digit(char)
+      if is_digit and follows_digit and follows_space { plain.push(' ') }
       plain.push_char(char)
+      follows_digit = is_digit
+      follows_space = false
     }
   }
 
-  unicode.nfc(unicode.words(plain).join(" "))
+  unicode.name_key(plain)
 }
 
-// In Japanese input, the hyphen's key gives a minus sign or a long vowel mark.
-fn is_dash(char: Char) -> Bool { char is '\u{2010}'..='\u{2015}' | '\u{2212}' | 'ー' | 'ｰ' }
+// NFKC on the whole id would go too far, and take 1① for 11. It also goes past the usual forms of
+// the macron and of Hangul's letters.
+fn usual_width(char: Char) -> Char {
+  match char {
+    '￣' => '¯'
+    '\u{ffa1}'..='\u{ffdc}' =>
+      hangul_letters.chars.first_where(letter => nfkc(letter) == nfkc(char)) else char
+    '\u{ff01}'..='\u{ffee}' => nfkc(char)
+    else => char
+  }
+}
 
-fn is_width_form(char: Char) -> Bool { char is '\u{ff01}'..='\u{ff9f}' }
+const hangul_letters = "ㄱㄲㄳㄴㄵㄶㄷㄸㄹㄺㄻㄼㄽㄾㄿㅀㅁㅂㅃㅄㅅㅆㅇㅈㅉㅊㅋㅌㅍㅎㅏㅐㅑㅒㅓㅔㅕㅖㅗㅘㅙㅚㅛㅜㅝㅞㅟㅠㅡㅢㅣ"
+
+fn nfkc(char: Char) -> Char {
+  unicode.nfkc("{char}").chars.first() else panic("a width form stays one character")
+}
+
+fn usual_mark(char: Char) -> Char {
+  match char {
+    '\u{2010}'..='\u{2015}' | '\u{2043}' | '\u{2500}' | '\u{fe58}' | '\u{fe63}' => '-'
+    // In Japanese input, the hyphen's key gives a minus sign or a long vowel mark.
+    '\u{2212}' | 'ー' => '-'
+    // A Mac types this wave dash where Windows types a full-width tilde.
+    '\u{301c}' => '~'
+    // The combining forms join the kana before them.
+    '゛' => '\u{3099}'
+    '゜' => '\u{309a}'
+    else => char
+  }
+}
