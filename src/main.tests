@@ -227,3 +227,34 @@ test "a pack that's listed under two spellings is refused" with scenarios {
       == refused(1, "\"{first}\" is listed again as \"{second}\"")
   })
 }
+
+const spores: Str = embed "../examples/spores.json"
+
+// The spore example, with these tests in place of the unread one in A-41. Each has a time of day
+// and an outcome.
+fn with_vials(vials: [(Str, Str)]) -> Text {
+  unread =
+    `{ "machine": "A", "kind": "spore", "at": "2027-01-07T12:40:00+09:00", "outcome": "pending" }`
+  entries = vials.map(((at, outcome)) => unread.replace("12:40:00", at).replace("pending", outcome))
+  spores.replace(unread, entries.join(", "))
+}
+
+test "two vials from one load are refused if they differ in outcome and time" with scenarios {
+  pass_after = with_vials([("12:40:00", "failed"), ("12:41:00", "passed")])
+  pass_before = with_vials([("12:39:00", "passed"), ("12:40:00", "failed")])
+  (input, passed) = each((pass_after, "12:41"), (pass_before, "12:39"))
+  with_tool(() => {
+    expect run_command(at_opening, input: input) == refused(
+      1,
+      "load A-41: one spore test failed at 2027-01-07 12:40, and another passed at 2027-01-07 {passed}: give tests from one load the same time",
+    )
+  })
+}
+
+test "two vials with the same time hold every load until a pass outside theirs" with scenarios {
+  input = with_vials([("12:40:00", "failed"), ("12:40:00", "passed"), ("13:15:01", "passed")])
+  with_tool(() => {
+    expect run_command(at_opening, input: input).stdout
+      .contains("since the pass at 2026-12-31 12:40, until the pass at 2027-01-07 13:15\n")
+  })
+}
