@@ -215,6 +215,33 @@ pub proof fn no_date_hides_a_failure(
   claim has_bad_record(clinic, now) or is_spoiled(id, pack, clinic, now)
 }
 
+// A pass never shortens the hold of a failure from the same recorded load. The records are refused,
+// or the failure spoils each pack of that machine that no pass from outside that load shields.
+pub proof fn no_pass_beside_a_failure_shortens_its_hold(
+  id: PackId,
+  pack: Pack,
+  load: Load,
+  failure: MachineTest,
+  failed_id: LoadId,
+  failed_load: Load,
+  clinic: Records,
+  now: Moment,
+) {
+  require clinic.machine_tests.has(failure) and failure.outcome == :failed
+  require clinic.loads.get(failed_id) == failed_load and failed_load.machine == failure.machine
+  require failed_load.started <= failure.at <= failed_load.finished
+  require pack.load is some(load_id) and clinic.loads.get(load_id) == load
+  require load.machine == failure.machine
+  require every run in clinic.machine_tests {
+    if run.is_pass_of(failure.machine, failure.kind)
+        and (load.finished < run.at < failure.at or failure.at < run.at < load.started) {
+      failed_load.started <= run.at <= failed_load.finished
+    }
+  }
+
+  claim has_bad_record(clinic, now) or is_spoiled(id, pack, clinic, now)
+}
+
 // Whatever its readings say, a load releases nothing unless its start and finish leave time to hold
 // and dry each instrument in the pack.
 pub proof fn no_reading_hides_a_short_load(
