@@ -23,6 +23,7 @@ None.
 13. No pack is released while a strip of its load is failed or unread.
 14. A load's strip counts for no pack from another load.
 15. No pack is judged from records that have two spellings of its id, as README.md defines them.
+16. A pass never shortens the hold of a failure from the same recorded load.
 
 ## Other rules
 - A held load is due for reprocessing, since a later pass shows that the machine works again, and

@@ -55,6 +55,10 @@ Records that can't be true are refused:
   Times are compared as moments, whatever their offsets. Tests at the same moment may come in either
   order, and other kinds and machines may be mixed in anywhere. A wrong date that leaves the order
   intact can't be noticed.
+- **A pass and a failure of one kind in one load must have the same time,** or the pass would cut
+  the failure's hold short. So give tests from one load, such as two vials, the same time. A test
+  ran in a load if it's on that machine, from `started` to `finished`, inclusive. Unread tests aren't
+  checked. **This needs the load on record.** Without it, the pass limits the hold as any other does.
 - **Every load's holding and drying times must fit in it.** Neither may be negative, and together
   they may not be longer than the time from `started` to `finished`. One that's left out adds
   nothing, and is missing evidence.
@@ -69,10 +73,10 @@ Records that can't be true are refused:
 A wrong reading that still fits, or a wrong limit that's above zero, can't be noticed either.
 
 When a pending result is read, or a pack is reprocessed, replace its entry. Keep old machine tests,
-since a hold is worked out from them, but drop packs that have left the shelf. The time taken grows
-with packs × (tests + kits): a year's 33,600 packs took 0.4 s, and five years' took 6 s. With a kit
-for each pack, 2,000 took 0.04 s and 30,000 took 15 s. The year's packs with 30,240 uses
-took 0.6 s.
+since a hold is worked out from them, and the loads that tests failed in. Drop packs that have left
+the shelf. The time taken grows with packs × (tests + kits): a year's 33,600 packs took 0.4 s, and
+five years' took 6 s. With a kit for each pack, 2,000 took 0.04 s and 30,000 took 15 s. The year's
+packs with 30,240 uses took 0.6 s.
 
 ## Ids that read the same
 
@@ -229,6 +233,8 @@ These hold for every answer from `assess`. **They match ids exactly.** So a use 
 
 - A failed test makes a pack from that machine due for reprocessing, unless a pass of the same kind
   came between the failure and the pack's load.
+- A pass never shortens the hold of a failure from the same recorded load. The records are refused,
+  or the failure holds every pack that it would hold without that pass.
 - A wrong date can't hide a failure that's listed in its true place among that machine's tests of
   its kind. The records are refused, or it still holds each load between the passes above and below
   it. One that's also listed in the wrong place can hold the wrong loads.

@@ -47,5 +47,5 @@ pub fn check_load_tests(
 fn has_pass_in(load: Load, kind: TestKind, tests: [MachineTest]) -> Bool {
   claim result == passed_in(load, kind, tests)
 
-  tests.any(run => load.started <= run.at <= load.finished and run.is_pass_of(load.machine, kind))
+  tests.any(run => run.ran_in(load) and run.is_pass_of(load.machine, kind))
 }

@@ -88,7 +88,7 @@ data Step {
 }
 
 // The last step is empty, and is when the report is made.
-fn steps_of(lines: Logbook) -> List<Step> {
+fn all_steps_of(lines: Logbook) -> List<Step> {
   var steps = List<Step>(), step = Step { at: january("01 08:55") }
   for line in lines {
     if line.event is :next_day {
@@ -146,6 +146,54 @@ fn all_usages_in(steps: [Step], policy: Policy) -> List<Usage> {
 }
 
 // The model
+
+// A pass that ran in the same load as a failure of its kind, but at another step.
+data Clash { load: Int, pass: Check, pass_step: Int, failure_step: Int }
+
+fn clashes_in(steps: [Step]) -> List<Clash> {
+  var clashes = List<Clash>(), load = 0
+  for first, step in steps {
+    for batch in step.batches {
+      during = steps[first..].first_items(batch.lasts + 1)
+      for kind in Kind.all {
+        pass = Check { machine: batch.machine, kind, outcome: :passed }
+        failure = Check { ..pass, outcome: :failed }
+        for passed, one in during {
+          for failed, other in during {
+            if passed != failed and one.checks.has(pass) and other.checks.has(failure) {
+              clashes.push(Clash {
+                load,
+                pass,
+                pass_step: first + passed,
+                failure_step: first + failed,
+              })
+            }
+          }
+        }
+      }
+
+      load += 1
+    }
+  }
+
+  clashes
+}
+
+// The logbook without the passes that clash. Records with any of those are refused.
+fn steps_of(lines: Logbook) -> List<Step> {
+  var steps = all_steps_of(lines)
+  for clash in clashes_in(steps) {
+    steps[clash.pass_step].checks.retain(check => check != clash.pass)
+  }
+
+  steps
+}
+
+fn Clash.message(self, steps: [Step]) -> Text {
+  failed = clock(steps[@failure_step].at)
+  passed = clock(steps[@pass_step].at)
+  "load L{@load}: one {@pass.kind.name} test failed at {failed}, and another passed at {passed}: give tests from one load the same time"
+}
 
 // The load that a used pack is listed in, if it's another that ran between the use's own and the
 // use.
@@ -692,4 +740,21 @@ test "a use is refused if the logbook has its pack in a load that ran in between
 
     panic("that use was accepted")
   }
+}
+
+test "the records are refused just if a pass clashes with a failure in one load" (
+  lines: Logbook,
+  policy: Policy,
+  needs: Needs,
+  seed: u64,
+) {
+  steps = all_steps_of(lines)
+  messages = clashes_in(steps).map(clash => clash.message(steps))
+  clinic = records.from_json(write_records(steps, policy, needs, seed))
+  _ = release.assess(clinic, steps[steps.size - 1].at) catch e {
+    expect messages.has(report.describe_bad_record(e))
+    return
+  }
+
+  expect messages == []
 }

@@ -80,3 +80,7 @@ pub data MachineTest { machine: MachineId, kind: TestKind, at: Moment, outcome: 
 pub fn MachineTest.is_pass_of(self, machine: MachineId, kind: TestKind) -> Bool {
   @outcome == :passed and @machine == machine and @kind == kind
 }
+
+pub fn MachineTest.ran_in(self, load: Load) -> Bool {
+  load.started <= @at <= load.finished and @machine == load.machine
+}

@@ -36,6 +36,7 @@ pub type BadRecord =
   | listed_twice(Lookalikes)
   | incubation_of_unlisted_kind(MachineId, TestKind)
   | bad_use(Use, UseMistake)
+  | split_result(load: LoadId, failure: MachineTest, pass: MachineTest)
 
 // The whole chain of evidence for one pack.
 pub spec fn is_fit_for_use(id: PackId, pack: Pack, clinic: Records, now: Moment) -> Bool {
@@ -96,6 +97,7 @@ pub spec fn has_bad_record(clinic: Records, now: Moment) -> Bool {
     or has_slip(clinic)
     or incubation.has_unlisted_kind(clinic.tables.machines)
     or visits.has_bad_use(clinic, now)
+    or slips.has_split_result(clinic.loads, clinic.machine_tests)
 }
 
 spec fn has_slip(clinic: Records) -> Bool {
@@ -219,6 +221,9 @@ fn refuse_bad_records(clinic: Records, now: Moment) fails BadRecord {
   }
 
   if visits.find_bad_use(clinic, now) is some((use, mistake)) { fail :bad_use(use, mistake) }
+  if slips.find_split_result(clinic.loads, clinic.machine_tests) is some((load, failure, pass)) {
+    fail :split_result(load, failure, pass)
+  }
 }
 
 fn refuse_slips(clinic: Records) fails BadRecord {

@@ -4,7 +4,7 @@ import ./findings { Fault, Findings, Gap, Status }
 import ./holds { Hold }
 import ./incubation { Incubation }
 import ./kits { Shortfall }
-import ./records { KitId, MachineTest, PackId, Use, VisitId }
+import ./records { KitId, LoadId, MachineTest, PackId, Use, VisitId }
 import ./release { Assessment, BadRecord }
 import ./tables { Amount }
 import ./tokyo
@@ -46,6 +46,7 @@ pub fn describe_bad_record(bad: BadRecord) -> Text {
       "machine {machine}: {kind} has incubation days, but isn't in its tests"
     :bad_use(use, mistake) =>
       "pack {use.pack} on visit {use.visit}: {describe_use_mistake(use, mistake)}"
+    :split_result(load, failure, pass) => describe_split_result(load, failure, pass)
   }
 }
 
@@ -67,6 +68,12 @@ fn describe_use_mistake(use: Use, mistake: UseMistake) -> Text {
 fn describe_disorder(above: MachineTest, below: MachineTest) -> Text {
   run = "{below.kind} test of machine {below.machine} at {tokyo.format_exactly(below.at)}"
   "{run}: it's listed after the one at {tokyo.format_exactly(above.at)}, but they must be oldest first"
+}
+
+fn describe_split_result(load: LoadId, failure: MachineTest, pass: MachineTest) -> Text {
+  failed = "one {failure.kind} test failed at {tokyo.format_exactly(failure.at)}"
+  passed = "another passed at {tokyo.format_exactly(pass.at)}"
+  "load {load}: {failed}, and {passed}: give tests from one load the same time"
 }
 
 table heading(status: Status) -> Str {

@@ -1,6 +1,6 @@
 // Finds slips of the pen that leave records which can't be true.
 import ./cycles { Measure }
-import ./records { Load, MachineTest }
+import ./records { Load, LoadId, MachineTest }
 import ./tables { Amount, CategoryName, CycleLimits, CycleName, MachineId, Tables, TestKind }
 
 // Some test is listed above an older one of the same kind, on the same machine.
@@ -30,6 +30,45 @@ pub fn find_tests_out_of_order(tests: [MachineTest]) -> (MachineTest, MachineTes
     series = (below.machine, below.kind)
     if latest.get(series) is some(above) and above.at > below.at { return (above, below) }
     latest[series] = below
+  }
+
+  none
+}
+
+// A failure and a pass of one kind ran in one load, at different times.
+pub spec fn has_split_result(loads: Map<LoadId, Load>, tests: [MachineTest]) -> Bool {
+  opaque
+  any failure in tests {
+    failure.outcome == :failed and any _, load in loads {
+      failure.ran_in(load) and any pass in tests {
+        pass.outcome == :passed
+          and pass.kind == failure.kind
+          and pass.ran_in(load)
+          and pass.at != failure.at
+      }
+    }
+  }
+}
+
+// Returns the load, the failure and the pass. It starts from the failures, since they're few.
+pub fn find_split_result(
+  loads: Map<LoadId, Load>,
+  tests: [MachineTest],
+) -> (LoadId, MachineTest, MachineTest)? {
+  claim (result is not none) == has_split_result(loads, tests)
+
+  for failure in tests {
+    if failure.outcome != :failed { continue }
+    for id, load in loads {
+      if not failure.ran_in(load) { continue }
+      for pass in tests {
+        if pass.ran_in(load)
+            and pass.at != failure.at
+            and pass.is_pass_of(load.machine, failure.kind) {
+          return (id, failure, pass)
+        }
+      }
+    }
   }
 
   none

@@ -1,7 +1,7 @@
 import ./records { Outcome, Readings, Records }
 import ./release
 import ./report
-import ./samples { good_records, helix, january, load_at }
+import ./samples { good_records, helix, january, load_at, spore }
 
 // The message that the records are refused with.
 fn refusal(clinic: Records) -> Text? {
@@ -21,6 +21,45 @@ test "tests out of order are refused whatever their outcomes, and whatever is li
   clinic.machine_tests += [above, between, below]
   expect refusal(clinic)
     == "helix test of machine A at 2027-01-06 07:59:59: it's listed after the one at 2027-01-06 08:00, but they must be oldest first"
+}
+
+// Load L1 runs from 09:00 to 09:45, and L2, which has no packs, from 10:00 to 10:45.
+fn accepts_tests(first: MachineTest, second: MachineTest) -> Bool {
+  var clinic = good_records()
+  clinic.tables.machines["B"] = clinic.tables.machines["A"]
+  clinic.loads["L2"] = load_at("05 10:00")
+  clinic.machine_tests += [first, second]
+  refusal(clinic) is none
+}
+
+fn on_b(run: MachineTest) -> MachineTest { MachineTest { ..run, machine: "B" } }
+
+test accepts_tests {
+  spore("05 09:00", :failed), spore("05 09:45", :passed)             => false
+  spore("05 09:00", :passed), spore("05 09:45", :failed)             => false
+  spore("05 10:10", :failed), spore("05 10:11", :passed)             => false
+  spore("05 09:10", :failed), spore("05 09:10", :passed)             => true
+  spore("05 08:59", :failed), spore("05 09:45", :passed)             => true
+  spore("05 09:00", :failed), spore("05 09:46", :passed)             => true
+  spore("05 09:45", :failed), spore("05 10:00", :passed)             => true
+  spore("05 11:10", :failed), spore("05 11:11", :passed)             => true
+  spore("05 09:10", :failed), spore("05 09:11", :failed)             => true
+  spore("05 09:10", :failed), spore("05 09:11", :pending)            => true
+  spore("05 09:10", :pending), spore("05 09:11", :passed)            => true
+  spore("05 09:10", :failed), helix("05 09:11", :passed)             => true
+  spore("05 09:10", :failed), on_b(spore("05 09:11", :passed))       => true
+  on_b(spore("05 09:10", :failed)), on_b(spore("05 09:11", :passed)) => true
+}
+
+test "a pass and a failure that are seconds apart are named with their seconds" {
+  failure = spore("05 09:10", :failed)
+  var clinic = good_records()
+  clinic.machine_tests += [
+    failure,
+    MachineTest { ..failure, at: failure.at + 1s, outcome: :passed },
+  ]
+  expect refusal(clinic)
+    == "load L1: one spore test failed at 2027-01-05 09:10, and another passed at 2027-01-05 09:10:01: give tests from one load the same time"
 }
 
 const largest = Amount.units(Int.max_value())
