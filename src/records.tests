@@ -22,7 +22,7 @@ test refusal {
   `"failed"`, `"NG"`                          => "must be passed, failed or pending"
   `"P-101"`, `"P-101\nP-104"`                 => "its name must be one line, and start with a visible character"
   `"forceps": 2`, `"forceps": 0`              => "must be at least 1"
-  "13:15:00+09:00", "13:15:00"                => "must be a date and time, such as 2026-01-02T03:04:05Z"
+  "13:15:00+09:00", "13:15:00"                => "must be a date and time, such as 2026-01-02T03:04:05+09:00"
   "13:15", "12:15"                            => "can't finish before it starts"
   "134.4", "133.999"                          => "must have at most 2 digits after the point"
   "134.4", "136"                              => "has lowest_celsius above highest_celsius"
