@@ -258,3 +258,32 @@ test "two vials with the same time hold every load until a pass outside theirs" 
       .contains("since the pass at 2026-12-31 12:40, until the pass at 2027-01-07 13:15\n")
   })
 }
+
+// What follows the seconds in the time that a refusal suggests.
+fn suggested_offset(refusal: CommandResult) -> Text {
+  suggestion = refusal.stderr.cut_text("such as ").1 else panic("no time is suggested")
+  suggestion.words().list()[0]["2027-01-08T08:30:00".size..]
+}
+
+test "whichever time in the records lacks its offset, the suggested one restores it"
+    with scenarios {
+  pieces = spores.split_text("+09:00").list()
+  cut = each(1..pieces.size)
+  before = pieces[..cut].join("+09:00")
+  after = pieces[cut..].join("+09:00")
+  with_tool(() => {
+    refusal = run_command(at_opening, input: before + after)
+    expect refusal.exit_code == 1
+    expect before + suggested_offset(refusal) + after == spores
+  })
+}
+
+test "if --at lacks its offset, the suggested one gives the report for that time in Tokyo"
+    with scenarios {
+  command = "morning.json --at 2027-01-08T08:30:00"
+  with_tool(() => {
+    refusal = run_command(command)
+    expect refusal.exit_code == 2
+    expect run_command(command + suggested_offset(refusal)).stdout == morning_report
+  })
+}
