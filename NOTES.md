@@ -71,5 +71,5 @@ None.
   of the report, since a failure could then hold the wrong loads. So `--at` can't look back past the
   latest test. They're also refused for an unlisted kit, a repeated id or an unknown field.
 - Each machine needs at least one kind of test, and each category at least one kind of strip.
-- A time needs its offset from UTC. A reading or a limit has at most two decimal places, and is
-  never rounded.
+- A time needs its offset from UTC. Any is accepted, but the one that a message suggests is `+09:00`.
+- A reading or a limit has at most two decimal places, and is never rounded.

@@ -6,14 +6,30 @@ import io
 import system
 import time
 import /pack_release
+import ./tokyo
 
 // Says which sterilized instrument packs may be used.
 data Options {
-  file: cli.File?,      // the clinic's records, as JSON (default: standard input)
-  at: time.Timestamp?,  // when to judge them, such as 2027-01-08T08:30:00+09:00 (default: now)
+  file: cli.File?,  // the clinic's records, as JSON (default: standard input)
+  at: ReportTime?,  // when to judge them, such as 2027-01-08T08:30:00+09:00 (default: now)
 }
 
 Options is cli.Cli { file as "FILE", at as "--at TIME" }
+
+// A Timestamp with its own message for text that isn't one.
+type ReportTime { timestamp: time.Timestamp }
+
+ReportTime is Shown {
+  fn text(self) -> Text { "{@timestamp}" }
+}
+
+ReportTime is FromText {
+  misfit = tokyo.time_needed
+
+  fn read(text: Str) -> ReportTime? {
+    ReportTime { timestamp: time.Timestamp.parse(text) catch _ { return none } }
+  }
+}
 
 // Prints the message on standard error, with any control characters escaped, and returns the code.
 fn report_error(exit_code: u8, message: Str) -> u8 {
@@ -27,7 +43,7 @@ fn main() -> u8 {
   }
 
   clinic = pack_release.from_json(source) catch e { return report_error(1, "{e}") }
-  now = options.at?.moment() else Clock.now()
+  now = options.at?.timestamp.moment() else Clock.now()
   assessment = pack_release.assess(clinic, now) catch e {
     return report_error(1, pack_release.describe_bad_record(e))
   }

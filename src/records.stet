@@ -1,5 +1,6 @@
 // What the staff record: machine tests, loads, packs, kits and uses.
 import json { Json }
+import ./json_errors
 import ./names { Name }
 import ./tables {
   Amount, CycleName, InstrumentName, MachineId, StripKind, Tables, TestKind, WrappingName,
@@ -24,7 +25,9 @@ pub Records is Json
 
 // Reads records from JSON. A repeated or misspelled field is refused, since skipping it could hide
 // a failure.
-pub fn from_json(source: [u8]) -> Records fails json.Error { json.decode_strict<Records>(source) }
+pub fn from_json(source: [u8]) -> Records fails json.Error {
+  json.decode_strict<Records>(source) catch e { fail json_errors.reword(e) }
+}
 
 // The result of a machine test or an indicator strip. It's pending until someone has read it.
 pub type Outcome = passed | failed | pending
