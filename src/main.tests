@@ -287,3 +287,49 @@ test "if --at lacks its offset, the suggested one gives the report for that time
     expect run_command(command + suggested_offset(refusal)).stdout == morning_report
   })
 }
+
+// The example, with just these readings for A-41, which starts at 12:30.
+fn with_readings(readings: Str, finished: Str) -> Text {
+  morning
+    .replace("13:15", finished)
+    .replace(example_between(`"lowest_celsius": 134.4`, `"drying_seconds"`), "")
+    .replace(`"drying_seconds": 900`, readings)
+}
+
+const good_heat = `"lowest_celsius": 134.4, "highest_celsius": 135.6, "lowest_kpa": 208`
+
+test "a load that was too cold or too hot is reprocessed, with a temperature missing"
+    with scenarios {
+  (readings, reason) = each(
+    (
+      `"highest_celsius": 100`,
+      "the highest temperature was 100 °C, but mirror needs at least 134 °C",
+    ),
+    (
+      `"lowest_celsius": 160`,
+      "the lowest temperature was 160 °C, but mirror allows at most 137 °C",
+    ),
+  )
+  input = with_readings(readings + `, "hold_seconds": 200`, "13:15")
+  with_tool(() => {
+    expect run_command(at_opening, input: input).stdout
+      .contains("Due for reprocessing (4)\n  P-101\n    - {reason}\n  P-102\n")
+  })
+}
+
+test "a load that was too short is reprocessed, with its holding and drying times missing"
+    with scenarios {
+  expected = """
+    Due for reprocessing (4)
+      P-101
+        - the load lasted 60 s, but mirror needs a holding time of at least 180 s
+      P-102
+        - the load lasted 60 s, but handpiece needs a holding time of at least 210 s
+        - the load lasted 60 s, but handpiece needs a drying time of at least 600 s
+      P-103
+    """
+  with_tool(() => {
+    expect run_command(at_opening, input: with_readings(good_heat, "12:31")).stdout
+      .contains(expected)
+  })
+}
