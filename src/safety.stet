@@ -1,11 +1,13 @@
 // Harms that must never happen, stated without repeating the rules that prevent them.
+import ./cycles { is_suited, is_unsuited }
 import ./holds
 import ./incubation { incubates }
 import ./load_tests
 import ./machines
-import ./records { Load, LoadId, MachineTest, Pack, PackId, Records, Strip, Use }
+import ./records { Load, LoadId, MachineTest, Pack, PackId, Readings, Records, Strip, Use }
 import ./release { has_bad_record, is_fit_for_use, is_spoiled }
-import ./tables { InstrumentName, TestKind }
+import ./slips
+import ./tables { CycleLimits, InstrumentName, Tables, TestKind }
 import ./visits
 
 // If the records of some passes are lost, or more failed or unread tests come to light, no pack is
@@ -259,6 +261,54 @@ pub proof fn no_reading_hides_a_short_load(
       and (load.finished - load.started).ms()
         >= (limits.min_hold_seconds.units + (limits.min_drying_seconds?.units else 0)) * 10
   }
+}
+
+// Whichever readings are missing, a pack is reprocessed if any temperature on record is outside the
+// range of one of its instruments, or the load ended too soon to hold it, or to dry it.
+pub proof fn no_missing_reading_hides_a_bad_load(
+  id: PackId,
+  pack: Pack,
+  load: Load,
+  instrument: InstrumentName,
+  limits: CycleLimits,
+  clinic: Records,
+  now: Moment,
+) {
+  spec length = load.finished.micros() - load.started.micros()
+
+  require pack.load is some(load_id) and clinic.loads.get(load_id) == load
+  require pack.contents.has(instrument)
+    and clinic.tables.limits_for(instrument, load.cycle) == limits
+  require not has_bad_record(clinic, now) and not is_spoiled(id, pack, clinic, now)
+
+  claim every reading in [load.readings.lowest_celsius, load.readings.highest_celsius] {
+    if reading is some(celsius) { limits.min_celsius <= celsius <= limits.max_celsius }
+  }
+
+  claim length >= limits.min_hold_seconds.units * 10_000
+  claim if limits.min_drying_seconds is some(drying) { length >= drying.units * 10_000 }
+}
+
+// Leaving out some of a load's true readings doesn't make it suit an instrument. Nor does it count
+// against one that the full readings wouldn't.
+pub proof fn missing_readings_decide_nothing(
+  instrument: InstrumentName,
+  load: Load,
+  kept: Readings,
+  accepted: Tables,
+) {
+  spec full = load.readings
+  spec partial = Load { ..load, readings: kept }
+
+  require slips.has_room_for_readings(load)
+  require kept.lowest_celsius is none or kept.lowest_celsius == full.lowest_celsius
+  require kept.highest_celsius is none or kept.highest_celsius == full.highest_celsius
+  require kept.hold_seconds is none or kept.hold_seconds == full.hold_seconds
+  require kept.lowest_kpa is none or kept.lowest_kpa == full.lowest_kpa
+  require kept.drying_seconds is none or kept.drying_seconds == full.drying_seconds
+
+  claim if is_suited(instrument, partial, accepted) { is_suited(instrument, load, accepted) }
+  claim if is_unsuited(instrument, partial, accepted) { is_unsuited(instrument, load, accepted) }
 }
 
 // Whatever the tables say, a load releases nothing unless it was held for some time, above 0 °C.
