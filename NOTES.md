@@ -24,6 +24,7 @@ None.
 14. A load's strip counts for no pack from another load.
 15. No pack is judged from records that have two spellings of its id, as README.md defines them.
 16. A pass never shortens the hold of a failure from the same recorded load.
+17. A missing reading never releases a pack.
 
 ## Other rules
 - A held load is due for reprocessing, since a later pass shows that the machine works again, and
@@ -55,6 +56,8 @@ None.
   that's left out isn't checked, and needs no reading.
 - The most demanding instrument is found for each reading, since one may need the longest time while
   another stands the least heat. A reading exactly at its limit meets it.
+- Where a reason says how long a load lasted, that's rounded down to a hundredth of a second. It's
+  taken from `started` and `finished`, even if the load is still running.
 - One kind of strip never stands in for another.
 - Shelf life counts from the day that the load started.
 - A pack with both a fault and missing evidence is due for reprocessing.

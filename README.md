@@ -78,6 +78,19 @@ the shelf. The time taken grows with packs × (tests + kits): a year's 33,600 pa
 five years' took 6 s. With a kit for each pack, 2,000 took 0.04 s and 30,000 took 15 s. The year's
 packs with 30,240 uses took 0.6 s.
 
+## A load with missing readings
+
+A pack waits for a reading that it needs, except in these cases, when it's due for reprocessing:
+
+| Missing | On record | The reason that's given |
+|-|-|-|
+| The lowest temperature | The highest is below the minimum | `the highest temperature was 100 °C, but mirror needs at least 134 °C` |
+| The highest temperature | The lowest is above the maximum | `the lowest temperature was 160 °C, but mirror allows at most 137 °C` |
+| The holding or drying time | The whole load was shorter than its minimum | `the load lasted 60 s, but mirror needs a holding time of at least 180 s` |
+
+Exactly at the limit, the pack still waits. Nothing more is inferred, so it also waits if the load
+was long enough for each of the two times, but not for both.
+
 ## Ids that read the same
 
 The records are refused if two machines, loads, packs or kits have ids that read the same, or if a
@@ -212,11 +225,17 @@ These hold for every answer from `assess`. **They match ids exactly.** So a use 
   - Its wrapping is damaged or expired.
   - Its cycle isn't listed for the wrapping or for one of its instruments, or a reading missed a
     limit.
+  - A missing reading couldn't have met its limit, in one of the three ways above.
   - It has been used since its load started.
 - Every other pack is waiting.
 - Whatever its readings say, a released pack's load lasted long enough for the holding and drying
   that each of its instruments needs. Whatever the tables say, the load's holding time and lowest
   temperature are above zero.
+- Whichever readings are missing, a pack is due for reprocessing if a temperature on record is
+  outside the range of one of its instruments, or its load was shorter than the holding time or the
+  drying time that one needs.
+- Leaving out some of a load's readings never makes its cycle suit an instrument, and never makes it
+  count against one.
 - No pack becomes released by losing the record of a machine's pass, by having more kinds of
   instrument packed with its own, or by sitting on the shelf once its load has finished.
 - A pack that's due for reprocessing stays so as time passes. Once its load has started, testing the

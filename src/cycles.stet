@@ -34,7 +34,7 @@ spec fn reaches(reading: Amount?, minimum: Amount?) -> Bool {
 }
 
 // The instrument is in the tables, and they don't allow this cycle for it, or a reading that's on
-// record misses one of its limits.
+// record misses one of its limits, or the whole load was too short for a time that isn't on record.
 pub spec fn is_unsuited(instrument: InstrumentName, load: Load, accepted: Tables) -> Bool {
   entry = accepted.instruments.get(instrument) else return false
   category = accepted.categories.get(entry.category) else return false
@@ -42,9 +42,18 @@ pub spec fn is_unsuited(instrument: InstrumentName, load: Load, accepted: Tables
   readings = load.readings
   is_below(readings.lowest_celsius, limits.min_celsius)
     or is_below(limits.max_celsius, readings.highest_celsius)
+    or is_below(readings.highest_celsius, limits.min_celsius)
+    or is_below(limits.max_celsius, readings.lowest_celsius)
     or is_below(readings.hold_seconds, limits.min_hold_seconds)
     or is_below(readings.lowest_kpa, limits.min_kpa)
     or is_below(readings.drying_seconds, limits.min_drying_seconds)
+    or (readings.hold_seconds is none and is_shorter(load, limits.min_hold_seconds))
+    or (readings.drying_seconds is none and is_shorter(load, limits.min_drying_seconds))
+}
+
+// An Amount's unit is a hundredth, which is 10,000 microseconds.
+spec fn is_shorter(load: Load, seconds: Amount?) -> Bool {
+  seconds is some(least) and load.finished.micros() - load.started.micros() < least.units * 10_000
 }
 
 spec fn is_below(first: Amount?, second: Amount?) -> Bool {
@@ -95,14 +104,23 @@ fn check_reading(
   claim result.has_fault() == any instrument in contents {
     accepted.limits_for(instrument, load.cycle) is some(limits)
       and measure.limit_in(limits) is some(limit)
-      and measure.reading_in(load.readings) is some(reading)
+      and (measure.reading_in(load.readings) else measure.best_possible(load)) is some(reading)
       and not measure.meets(reading, limit)
   }
 
   demand = strictest(measure, contents, load.cycle, accepted) else return Findings {}
-  reading = measure.reading_in(load.readings) else return Findings { gaps: [:no_reading(measure)] }
+  reading = measure.reading_in(load.readings) else return check_missing(measure, demand, load)
   if measure.meets(reading, demand.limit) { return Findings {} }
   Findings { faults: [:limit_missed(Miss { measure, reading, demand })] }
+}
+
+// A pack waits for a missing reading only if that could still meet the limit.
+fn check_missing(measure: Measure, demand: Demand, load: Load) -> Findings {
+  if measure.best_possible(load) is some(best) and not measure.meets(best, demand.limit) {
+    return Findings { faults: [:limit_out_of_reach(Miss { measure, reading: best, demand })] }
+  }
+
+  Findings { gaps: [:no_reading(measure)] }
 }
 
 // The most demanding instrument is found for each measure, since one may need the longest time
@@ -145,5 +163,15 @@ fn Measure.reading_in(self, readings: Readings) -> Amount? {
     :holding_time => readings.hold_seconds
     :pressure => readings.lowest_kpa
     :drying_time => readings.drying_seconds
+  }
+}
+
+// The best that a missing reading could have been, going by the rest of the load's record.
+fn Measure.best_possible(self, load: Load) -> Amount? {
+  match self {
+    :lowest_temperature => load.readings.highest_celsius
+    :highest_temperature => load.readings.lowest_celsius
+    :holding_time | :drying_time => load.seconds()
+    :pressure => none
   }
 }

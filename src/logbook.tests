@@ -31,8 +31,8 @@ type PackFlaw =
   | wet
   | failed_strip
 
-// The first two matter only to a handpiece.
-type LoadFlaw = no_pressure | short_hold | wrong_cycle
+// The first two matter only to a handpiece. The last two have no other temperature on record.
+type LoadFlaw = no_pressure | short_hold | wrong_cycle | no_times | cold_highest | hot_lowest
 
 type Treatment = exam | filling
 type Tool = mirror | handpiece
@@ -355,6 +355,29 @@ fn Batch.lists(self, number: StripType) -> Bool {
   (@strips else []).any(strip => strip.number == number)
 }
 
+// A handpiece sets no limits in a cycle that isn't accepted for it.
+fn Batch.hopeless_readings(self, item: Item) -> List<Text> {
+  is_hollow = item.has_handpiece() and @flaw != :wrong_cycle
+  (tool, celsius, seconds) = if is_hollow { ("handpiece", 134, 21) } else { ("mirror", 132, 18) }
+  var faults = List<Text>()
+  if @flaw == :cold_highest {
+    faults.push("the highest temperature was 100 °C, but {tool} needs at least {celsius} °C")
+  }
+
+  if @flaw == :hot_lowest {
+    faults.push("the lowest temperature was 160 °C, but mirror allows at most 136 °C")
+  }
+
+  if @lasts == 0 {
+    faults.push("the load lasted 0 s, but {tool} needs a holding time of at least {seconds} s")
+    if is_hollow {
+      faults.push("the load lasted 0 s, but {tool} needs a drying time of at least 30 s")
+    }
+  }
+
+  faults
+}
+
 fn Shelved.faults(self, item: Item) -> List<Text> {
   var faults = @failures.map(title => "held by the failed {title}")
   if item.flaw == :wet { faults.push("the wrapping is wet") }
@@ -370,6 +393,8 @@ fn Shelved.faults(self, item: Item) -> List<Text> {
       faults.push("the holding time was 20 s, but handpiece needs at least 21 s")
     }
   }
+
+  if item.flaw != :no_contents { faults += @batch.hopeless_readings(item) }
 
   // A pack whose wrapping isn't recorded has no shelf life to outlast.
   if item.flaw != :no_wrapping {
@@ -400,7 +425,7 @@ fn Shelved.gaps(self, item: Item, steps: [Step], policy: Policy) -> List<Text> {
     gaps.push("the load has no reading of its lowest pressure")
   }
 
-  if @batch.lasts == 0 and item.flaw != :no_contents {
+  if @batch.flaw == :no_times and @batch.lasts > 0 and item.flaw != :no_contents {
     gaps.push("the load has no reading of its holding time")
     if item.has_handpiece() and @batch.flaw != :wrong_cycle {
       gaps.push("the load has no reading of its drying time")
@@ -536,7 +561,15 @@ fn Batch.record(self, started: Moment, finished: Moment) -> Load {
   var readings = Readings { ..good_readings, hold_seconds: 24, drying_seconds: 36 }
   if @flaw == :no_pressure { readings.lowest_kpa = none }
   if @flaw == :short_hold { readings.hold_seconds = 20 }
-  if @lasts == 0 {
+  if @flaw == :cold_highest {
+    readings = Readings { ..readings, lowest_celsius: none, highest_celsius: 100 }
+  }
+
+  if @flaw == :hot_lowest {
+    readings = Readings { ..readings, lowest_celsius: 160, highest_celsius: none }
+  }
+
+  if @lasts == 0 or @flaw == :no_times {
     readings = Readings { ..readings, hold_seconds: none, drying_seconds: none }
   }
 

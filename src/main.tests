@@ -135,14 +135,16 @@ test "readings may fill their load exactly" with scenarios {
   })
 }
 
-test "readings that are left out take no time, and are missing evidence" with scenarios {
+test "readings that are left out take no time, so even an instant load isn't refused"
+    with scenarios {
   input = morning
     .replace("13:15", "12:30")
     .replace(example_between(`, "hold_seconds": 200`, `"drying_seconds"`), "")
     .replace(`"drying_seconds": 900`, "")
   with_tool(() => {
-    expect run_command(at_opening, input: input).stdout
-      .contains("Waiting (3)\n  P-101\n    - the load has no reading of its holding time\n")
+    expect run_command(at_opening, input: input).stdout.contains(
+      "Due for reprocessing (4)\n  P-101\n    - the load lasted 0 s, but mirror needs a holding time of at least 180 s\n  P-102\n"
+    )
   })
 }
 

@@ -64,6 +64,9 @@ pub data Load {
   strips: List<Strip> = [],
 } where started <= finished, "can't finish before it starts"
 
+// How long the load lasted. It's rounded down, so a load that's just short of a limit stays short.
+pub fn Load.seconds(self) -> Amount { Amount.units((@finished - @started).ms() / 10) }
+
 // From the machine's printout. The temperatures and the pressure are those of the holding time. If
 // the two temperatures could be swapped, a cycle that ran both too cold and too hot would pass.
 pub data Readings {

@@ -132,6 +132,7 @@ fn describe_fault(fault: Fault) -> Text {
     :held(hold) => "held by the failed {describe_test(hold.cause)}"
     :cycle_unsuited(cycle, instrument) => "cycle {cycle} isn't accepted for {instrument}"
     :limit_missed(miss) => describe_miss(miss)
+    :limit_out_of_reach(miss) => describe_out_of_reach(miss)
     :strip_failed(kind) => "the {kind} strip failed"
     :load_strip_failed(kind) => "the load's {kind} strip failed"
     :wrapping_damaged(condition) => "the wrapping is {condition.name}"
@@ -171,6 +172,18 @@ fn describe_miss(miss: Miss) -> Text {
   limit = with_unit(miss.demand.limit, miss.measure)
   demands = if miss.reading < miss.demand.limit { "needs at least" } else { "allows at most" }
   "the {label(miss.measure)} was {reading}, but {miss.demand.instrument} {demands} {limit}"
+}
+
+// Names what is on record, in place of the reading that's missing.
+fn describe_out_of_reach(miss: Miss) -> Text {
+  match miss.measure {
+    :lowest_temperature => describe_miss(Miss { ..miss, measure: :highest_temperature })
+    :highest_temperature => describe_miss(Miss { ..miss, measure: :lowest_temperature })
+    else => {
+      needed = "a {label(miss.measure)} of at least {with_unit(miss.demand.limit, miss.measure)}"
+      "the load lasted {with_unit(miss.reading, miss.measure)}, but {miss.demand.instrument} needs {needed}"
+    }
+  }
 }
 
 fn with_unit(amount: Amount, measure: Measure) -> Text {

@@ -88,10 +88,9 @@ pub fn readings_fit(load: Load) -> Bool {
 
   holding = load.readings.hold_seconds else 0
   drying = load.readings.drying_seconds else 0
-  length = Amount.units((load.finished - load.started).ms() / 10)
 
   // This subtracts, since the sum of two mistyped readings could overflow.
-  holding >= 0 and 0 <= drying <= length - holding
+  holding >= 0 and 0 <= drying <= load.seconds() - holding
 }
 
 pub spec fn has_limit_of_zero_or_less(accepted: Tables) -> Bool {
