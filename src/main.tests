@@ -38,7 +38,7 @@ test "a mistake in the records is located, and nothing is released" with scenari
   with_tool(() => {
     expect run_command(at_opening, input: morning.replace("134.4", "133.999")) == refused(
       1,
-      `"loads.*.readings.lowest_celsius, line 45": must have at most 2 digits after the point`,
+      `"loads.A-41.readings.lowest_celsius, line 45": must have at most 2 digits after the point`,
     )
     expect run_command(at_opening, input: morning.replace("2027-01-08", "2072-01-08")) == refused(
       1,
@@ -333,5 +333,17 @@ test "a load that was too short is reprocessed, with its holding and drying time
   with_tool(() => {
     expect run_command(at_opening, input: with_readings(good_heat, "12:31")).stdout
       .contains(expected)
+  })
+}
+
+test "a mistake in the JSON names its pack or load, and keeps its line" with scenarios {
+  repeated = morning.replace("P-104", "P-101")
+  with_tool(() => {
+    expect run_command(at_opening, input: repeated)
+      == refused(1, `"packs.P-101, line 79": appears twice`)
+    expect run_command(at_opening, input: repeated.replace("\n", ""))
+      == refused(1, `"packs.P-101": appears twice`)
+    expect run_command(at_opening, input: morning.replace("13:15", "12:15"))
+      == refused(1, `"loads.A-41, line 48": can't finish before it starts`)
   })
 }
