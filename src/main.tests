@@ -347,3 +347,16 @@ test "a mistake in the JSON names its pack or load, and keeps its line" with sce
       == refused(1, `"loads.A-41, line 48": can't finish before it starts`)
   })
 }
+
+test "an id in a message has its control characters escaped, and nothing else" with scenarios {
+  unfit = "its name must be one line, and start with a visible character"
+  (written, message) = each(
+    (`P\n\u001b[2J`, `"packs.P\x0a\x1b[2J, line 56": ` + unfit),
+    (`\u6ec5菌 1`, `"packs.滅菌 1, line 79": appears twice`),
+    (`P\\\"1`, `"packs.P\"1, line 79": appears twice`),
+  )
+  input = morning.replace("P-101", written).replace("P-104", written)
+  with_tool(() => {
+    expect run_command(at_opening, input: input) == refused(1, message)
+  })
+}
