@@ -24,7 +24,8 @@ That prints [examples/morning.txt](examples/morning.txt), which includes:
 
 With no file it reads standard input, and with no `--at` it uses the clock. It exits with 0 after a
 report, whatever the statuses, 1 for a mistake in the records, 2 for a bad option or an unreadable
-file, and 3 if the report couldn't be written.
+file, and 3 if the report couldn't be written. A mistake in an entry names it, as in
+`"packs.P-101, line 79": appears twice`. If the whole entry is at fault, that's the line it ends on.
 
 ## The records
 
@@ -307,6 +308,8 @@ The proofs begin at a `Records` and end at an `Assessment`, and they don't cover
   compared with a separate model's. They have up to three packs to a load, events at the same time,
   tests during a load, strips on loads, uses, and their own incubation days and load tests, but one
   set of limits and a fixed list of flaws.
+- **The messages about the JSON.** Generated ids and names have to come back as they were typed, and
+  the offset that's suggested for a time has to be Tokyo's.
 - **The command,** with each of its exit codes, and the built program on a year's records.
 - **Using the library from another project.**
 

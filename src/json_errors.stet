@@ -2,10 +2,74 @@
 import json
 import ./tokyo
 
-pub fn reword(take error: json.Error) -> json.Error {
+pub fn reword(take error: json.Error, source: [u8]) -> json.Error {
   if "{error.reason}".starts_with("must be a date and time") {
     error.reason = "{tokyo.time_needed}"
   }
 
+  if error.logged_path().has('*') and error.offset is some(offset) {
+    place = unmask(error.logged_path(), path_to(offset, source))
+    return error.with_logged_path("{place}")
+  }
+
   error
+}
+
+// `masked` has * for each name, as in "packs.*.kit, line 57", or is one * for the whole path.
+fn unmask(masked: Str, path: [Text]) -> Text {
+  if masked == "*" { return path.join(".") }
+  var parts = List<Text>()
+  for depth, part in masked.split('.').list() {
+    parts.push(if part.starts_with("*") { path[depth] + part[1..] } else { part })
+  }
+
+  parts.join(".")
+}
+
+// A member's name still has its quotes and escapes.
+type Step = member([u8]) | item(Int)
+
+// The members that lead to this byte, such as packs, P-101, strips[0] and kind. An error's own
+// `path` won't do, since it cuts long names short and leaves their escapes in.
+fn path_to(offset: Size, source: [u8]) -> List<Text> {
+  var path = List<Text>()
+  for step in steps_to(offset, source) {
+    match step {
+      :member(name) => path.push(json.unquote(name.utf8_lossy()) else panic("std has read it"))
+      :item(index) => if edit path.last() is some(list) { list.add("[{index}]") }
+    }
+  }
+
+  path
+}
+
+// std has read this far, so the syntax is sound.
+fn steps_to(offset: Size, source: [u8]) -> List<Step> {
+  var steps = List<Step>(), at = 0
+  while at < offset {
+    end = if source[at] == '"' { end_of_string(at, source) } else { at + 1 }
+    match source[at] {
+      '{' => steps.push(:member(`""`))
+      '[' => steps.push(:item(0))
+      '}' | ']' => _ = steps.pop()
+      ',' => if edit steps.last() is some(:item(index)) { index += 1 }
+      '"' => if source[end..].trim_start().starts_with(":") {
+        steps[steps.size - 1] = :member(source[at..end])
+      }
+      else => {}
+    }
+
+    at = end
+  }
+
+  steps
+}
+
+fn end_of_string(start: Int, source: [u8]) -> Int {
+  var at = start + 1
+  while source[at] != '"' {
+    at += if source[at] == '\\' { 2 } else { 1 }
+  }
+
+  at + 1
 }

@@ -12,7 +12,7 @@ fn message(original: Str, edited: Str) -> Text { "{mistake_in(morning.replace(or
 test "a mistake is named in each part of the records that has names" {
   (original, edited, expected) = each(
     (`"spore": 7`, `"spore": 0`, `"tables.machines.A.tests.spore, line 4": must be at least 1`),
-    (`"category": "hollow"`, "", `"tables.instruments.handpiece.category, line 10": is needed`),
+    (`"category": "hollow"`, "", `"tables.instruments.handpiece.category, line 11": is needed`),
     ("124", "null", `"tables.categories.solid.cycles.B121.max_celsius, line 17": is null`),
     (": 30 ", ": 0 ", `"tables.wrappings.pouch.shelf_days, line 31": must be at least 1`),
     ("1200", "1e99", `"loads.B-17.readings.hold_seconds, line 52": is out of range`),

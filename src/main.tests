@@ -351,7 +351,7 @@ test "a mistake in the JSON names its pack or load, and keeps its line" with sce
 test "an id in a message has its control characters escaped, and nothing else" with scenarios {
   unfit = "its name must be one line, and start with a visible character"
   (written, message) = each(
-    (`P\n\u001b[2J`, `"packs.P\x0a\x1b[2J, line 56": ` + unfit),
+    (`P\t\n\u001b[2J`, `"packs.P\x09\x0a\x1b[2J, line 56": ` + unfit),
     (`\u6ec5菌 1`, `"packs.滅菌 1, line 79": appears twice`),
     (`P\\\"1`, `"packs.P\"1, line 79": appears twice`),
   )
