@@ -7,6 +7,7 @@ import ./machines
 import ./records { Load, LoadId, MachineTest, Pack, PackId, Readings, Records, Strip, Use }
 import ./release { has_bad_record, is_fit_for_use, is_spoiled }
 import ./slips
+import ./spellings
 import ./tables { CycleLimits, InstrumentName, Tables, TestKind }
 import ./visits
 
@@ -324,6 +325,14 @@ pub proof fn no_limit_excuses_an_idle_load(
 
   claim load.readings.hold_seconds is some(held) and held > 0
   claim load.readings.lowest_celsius is some(low) and low > 0
+}
+
+// No pack is judged from records that have a second spelling of its id, in the packs or in a use.
+pub proof fn no_pack_has_two_spellings(id: PackId, other: PackId, clinic: Records, now: Moment) {
+  require clinic.packs.has(id) and spellings.is_misspelled(other, [id])
+  require clinic.packs.has(other) or clinic.uses.any(use => use.pack == other)
+
+  claim has_bad_record(clinic, now)
 }
 
 // A pack that has been used is released only from another load, which started after the use.

@@ -81,8 +81,10 @@ fn usual_width(char: Char) -> Char {
 
 const hangul_letters = "ㄱㄲㄳㄴㄵㄶㄷㄸㄹㄺㄻㄼㄽㄾㄿㅀㅁㅂㅃㅄㅅㅆㅇㅈㅉㅊㅋㅌㅍㅎㅏㅐㅑㅒㅓㅔㅕㅖㅗㅘㅙㅚㅛㅜㅝㅞㅟㅠㅡㅢㅣ"
 
+// A character that NFKC would turn into several stays as it is.
 fn nfkc(char: Char) -> Char {
-  unicode.nfkc("{char}").chars.first() else panic("a width form stays one character")
+  [single] = unicode.nfkc("{char}").char_list() else return char
+  single
 }
 
 fn usual_mark(char: Char) -> Char {
