@@ -100,3 +100,20 @@ write_history 0 1 > strips.json
 grep -qxF "Released ($((months * 54 * 30)))" out
 grep -qxF "Waiting ($((months * 54 * 10)))" out
 grep -qxF "Due for reprocessing ($((months * (54 * 10 + 100))))" out
+
+is_refused() {
+  code=0
+  "$PROGRAM" --at 2027-01-08T08:30:00+09:00 > out 2> err || code=$?
+  test "$code" = 1
+  grep -qF "$1" err
+}
+
+# A mistake near the end of all that is named: the last pack takes its neighbor's id. The line
+# that's given is the next, which has the brace after its entry.
+line=$(grep -n '^,"B2026-12-28/14/9"' history.json | cut -d: -f1)
+sed 's|B2026-12-28/14/9|B2026-12-28/14/8|' history.json \
+  | is_refused "\"packs.B2026-12-28/14/8, line $((line + 1))\": appears twice"
+
+# The unread spore test becomes a failure, a minute after machine A's last pass.
+sed 's|2027-01-07T10:20\(.*\)pending|2026-12-22T10:21\1failed|' traced.json \
+  | is_refused "load A2026-12-22/10: one spore test failed at 2026-12-22 10:21"
