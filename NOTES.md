@@ -74,7 +74,7 @@ None.
   of the report, since a failure could then hold the wrong loads. So `--at` can't look back past the
   latest test. They're also refused for an unlisted kit, a repeated id or an unknown field.
 - Each machine needs at least one kind of test, and each category at least one kind of strip.
-- A time needs its offset from UTC. Any is accepted, but the one that a message suggests is `+09:00`.
+- A time needs its offset from UTC. Any is accepted, but a message suggests `+09:00`.
 - A reading or a limit has at most two decimal places, and is never rounded.
 - A message about the JSON gives an id with JSON's escapes undone, and a control character as its
   bytes, such as `\x0a`. std cuts the place short at 1,000 bytes, and its line number with it.

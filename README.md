@@ -25,7 +25,8 @@ That prints [examples/morning.txt](examples/morning.txt), which includes:
 With no file it reads standard input, and with no `--at` it uses the clock. It exits with 0 after a
 report, whatever the statuses, 1 for a mistake in the records, 2 for a bad option or an unreadable
 file, and 3 if the report couldn't be written. A mistake in an entry names it, as in
-`"packs.P-101, line 79": appears twice`. If the whole entry is at fault, that's the line it ends on.
+`"packs.P-101, line 79": appears twice`. If the whole entry is at fault, the line is that of the
+comma or brace after it.
 
 ## The records
 
@@ -58,8 +59,9 @@ Records that can't be true are refused:
   intact can't be noticed.
 - **A pass and a failure of one kind in one load must have the same time,** or the pass would cut
   the failure's hold short. So give tests from one load, such as two vials, the same time. A test
-  ran in a load if it's on that machine, from `started` to `finished`, inclusive. Unread tests aren't
-  checked. **This needs the load on record.** Without it, the pass limits the hold as any other does.
+  ran in a load if it's on that machine, from `started` to `finished`, inclusive. Unread tests
+  aren't checked. **This needs the load on record.** Without it, the pass limits the hold as any
+  other does.
 - **Every load's holding and drying times must fit in it.** Neither may be negative, and together
   they may not be longer than the time from `started` to `finished`. One that's left out adds
   nothing, and is missing evidence.
@@ -210,6 +212,7 @@ These hold for every answer from `assess`. **They match ids exactly.** So a use 
 **Statuses**
 
 - Every pack has exactly one status.
+- No pack is judged if another pack, or a use, has a second spelling of its id.
 - A pack is released if, and only if, all of this is so (`is_fit_for_use` in src/release.stet):
   - It has contents, all in the tables.
   - Its load has finished, in a cycle that met every limit of every instrument in the pack.

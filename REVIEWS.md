@@ -1,5 +1,8 @@
 # Reviews
 
+The ticket "Five faults in ids, holds, readings and messages" fixed the bugs in both reviews below,
+and the cases in questions 1, 11, 12 and 17. On the other questions, the owner kept the behavior.
+
 ## 2027-01-08, after "Record a strip once for the whole load"
 
 One bug was found, in ids that read the same. None was found in a load's strips or the new refusal.
