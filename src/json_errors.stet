@@ -3,9 +3,7 @@ import json
 import ./tokyo
 
 pub fn reword(take error: json.Error, source: [u8]) -> json.Error {
-  if "{error.reason}".starts_with("must be a date and time") {
-    error.reason = "{tokyo.time_needed}"
-  }
+  if "{error.reason}".starts_with("must be a date and time") { error.reason = tokyo.time_needed }
 
   if error.logged_path().has('*') and error.offset is some(offset) {
     place = unmask(error.logged_path(), path_to(offset, source))

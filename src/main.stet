@@ -25,7 +25,7 @@ ReportTime is Shown {
 }
 
 ReportTime is FromText {
-  misfit = tokyo.time_needed
+  misfit = "{tokyo.time_needed}"
 
   fn read(text: Str) -> ReportTime? {
     ReportTime { timestamp: time.Timestamp.parse(text) catch _ { return none } }
