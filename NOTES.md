@@ -4,27 +4,24 @@
 None.
 
 ## Rules that must always hold
-1. A failed machine test holds every load since that machine's last passing test of the same kind.
-2. A pack is judged by its most demanding instrument.
-3. Missing evidence never releases a pack, and that includes the result of a machine test, unless
-   the test is still incubating.
-4. Every pack has exactly one status.
-5. A pack with a failed strip, or with damaged or expired wrapping, is never released. A load's
-   strip never overrules a pack's own failed one.
-6. A pack whose evidence is all there, and all good, is released.
-7. A kit is reported as incomplete unless released packs supply everything that it needs.
-8. A pack is due for reprocessing if something is known against it, and never just because evidence
+1. Every pack has exactly one status.
+2. A pack whose evidence is all there, and all good, is released.
+3. Missing evidence never releases a pack. That includes a reading, and the result of a machine test
+   unless the test is still incubating. An incubating test never releases a pack that wouldn't be
+   released without it.
+4. A pack is due for reprocessing if something is known against it, and never just because evidence
    is missing.
-9. No pack is judged from records that have tests out of order, readings that don't fit in their
-   load, or a limit of zero or less.
-10. An incubating test never releases a pack that wouldn't be released without that test.
-11. A visit is listed if, and only if, it used a pack from a held load.
-12. A used pack is never released until it's been sterilized again.
-13. No pack is released while a strip of its load is failed or unread.
-14. A load's strip counts for no pack from another load.
-15. No pack is judged from records that have two spellings of its id, as README.md defines them.
-16. A pass never shortens the hold of a failure from the same recorded load.
-17. A missing reading never releases a pack.
+5. A failed machine test holds every load since that machine's last passing test of the same kind.
+   A pass from the same recorded load never shortens that hold.
+6. A pack is judged by its most demanding instrument.
+7. No pack is released if a strip of its own has failed, whatever its load's show, or while a strip
+   of its load is failed or unread. A load's strip counts for no pack from another load.
+8. A pack with damaged or expired wrapping is never released.
+9. A used pack is never released until it's been sterilized again.
+10. A visit is listed if, and only if, it used a pack from a held load.
+11. A kit is reported as incomplete unless released packs supply everything that it needs.
+12. No pack is judged from records that have tests out of order, readings that don't fit in their
+    load, a limit of zero or less, or two spellings of its id, as README.md defines them.
 
 ## Other rules
 - A held load is due for reprocessing, since a later pass shows that the machine works again, and
