@@ -1,19 +1,15 @@
+import ./answers { findings_of, report_on }
 import ./findings { Findings }
-import ./records { Outcome, Records }
-import ./release
-import ./report
+import ./records { Outcome }
 import ./samples { incubating_records, january, spore }
-
-fn findings_at(now: Moment, clinic: Records) -> Findings {
-  release.assess(clinic, now).packs["P-101"]
-}
 
 test "Thursday's test makes no pack wait until Saturday has ended in Tokyo" {
   unread = spore("07 12:40", :pending)
   var clinic = incubating_records()
   clinic.machine_tests.push(unread)
-  expect findings_at(january("10 00:00") - 1us, clinic).status() == :released
-  expect findings_at(january("10 00:00"), clinic) == Findings { gaps: [:test_pending(unread)] }
+  expect findings_of("P-101", clinic, january("10 00:00") - 1us).status() == :released
+  expect findings_of("P-101", clinic, january("10 00:00"))
+    == Findings { gaps: [:test_pending(unread)] }
 }
 
 test "incubation days are for one kind of test on one machine" {
@@ -21,32 +17,32 @@ test "incubation days are for one kind of test on one machine" {
   clinic.tables.machines["B"].incubation_days["helix"] = 3
   unread = MachineTest { ..spore("08 08:00", :pending), kind: "helix" }
   clinic.machine_tests.push(unread)
-  expect findings_at(january("08 08:30"), clinic) == Findings { gaps: [:test_pending(unread)] }
+  expect findings_of("P-101", clinic) == Findings { gaps: [:test_pending(unread)] }
 }
 
 test "an incubating test covers no load" {
   var clinic = incubating_records()
   clinic.machine_tests[0] = spore("07 12:40", :pending)
-  expect findings_at(january("08 08:30"), clinic) == Findings { gaps: [:no_current_test("spore")] }
+  expect findings_of("P-101", clinic) == Findings { gaps: [:no_current_test("spore")] }
 }
 
 test "a failure holds loads however soon it's read, and an incubating test doesn't end the hold" {
   var clinic = incubating_records()
   clinic.machine_tests += [spore("07 08:00", :failed), spore("07 09:00", :pending)]
-  expect findings_at(january("08 08:30"), clinic).status() == :reprocess
+  expect findings_of("P-101", clinic).status() == :reprocess
 }
 
 test "an incubating test doesn't excuse an overdue one" {
   overdue = spore("05 12:40", :pending)
   var clinic = incubating_records()
   clinic.machine_tests += [overdue, spore("07 09:00", :pending)]
-  expect findings_at(january("08 08:30"), clinic) == Findings { gaps: [:test_pending(overdue)] }
+  expect findings_of("P-101", clinic) == Findings { gaps: [:test_pending(overdue)] }
 }
 
 test "an overdue test is reported as any unread one is" {
   var clinic = incubating_records()
   clinic.machine_tests.push(spore("07 12:40", :pending))
-  expect report.render(release.assess(clinic, january("10 00:00"))) == """
+  expect report_on(clinic, january("10 00:00")) == """
     Instrument packs at 2027-01-10 00:00, Tokyo time
 
     Released (0)
@@ -78,7 +74,7 @@ test "the report ends with the unread tests that aren't due, in the order of the
     spore("06 00:00", :pending),
     spore("08 08:00", each(Outcome.passed, Outcome.failed)),
   ]
-  expect report.render(release.assess(clinic, january("08 08:30"))).ends_with("""
+  expect report_on(clinic).ends_with("""
 
     Incubating machine tests (2)
       helix test of machine A at 2027-01-07 08:30

@@ -1,13 +1,6 @@
+import ./answers { json_error_in }
 import ./records { PackId }
 import ./samples { morning }
-
-fn mistake_in(source: Str) -> json.Error {
-  _ = records.from_json(source) catch e { return e }
-  panic("those records were accepted")
-}
-
-// Why the example is refused after an edit.
-fn message(original: Str, edited: Str) -> Text { "{mistake_in(morning.replace(original, edited))}" }
 
 test "a mistake is named in each part of the records that has names" {
   (original, edited, expected) = each(
@@ -23,7 +16,7 @@ test "a mistake is named in each part of the records that has names" {
     (`: "type 5"`, `: "\ud800"`, `"packs.P-102.strips[1].kind": has half of a surrogate pair`),
     ("P-102", `P-102\ud800`, "\"packs.P-102\u{fffd}\": has half of a surrogate pair"),
   )
-  expect message(original, edited) == expected
+  expect json_error_in(morning.replace(original, edited)).map(error => "{error}") == expected
 }
 
 // Few random characters mean something in JSON or in a path, so these are drawn as often.
@@ -61,6 +54,7 @@ test "any id and any name are given whole, as they were typed" (first: Pieces, s
 
   // An id that isn't allowed is itself the first mistake.
   is_allowed = PackId.of(id) is not none
-  expect mistake_in(source).logged_path()
+  error = json_error_in(source) else panic("those records were accepted")
+  expect error.logged_path()
     == if is_allowed { "packs.{id}.contents.{name}, line 75" } else { "packs.{id}, line 74" }
 }

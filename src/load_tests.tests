@@ -1,6 +1,5 @@
+import ./answers { report_on }
 import ./records { LoadId, Records }
-import ./release
-import ./report
 import ./samples { helix, incubating_records, january, load_at, spore }
 
 // A good pack with one of each of these instruments.
@@ -49,7 +48,7 @@ test "while spores incubate, an implant waits, and so does a load that the last 
   clinic.loads["A-42"] = load_at("08 10:00")
   clinic.packs["P-105"] = pack_of("A-41", ["mirror", "screw"])
   clinic.packs["P-106"] = pack_of("A-42", ["mirror"])
-  expect report.render(release.assess(clinic, january("09 23:59") + 59s)) == """
+  expect report_on(clinic, january("09 23:59") + 59s) == """
     Instrument packs at 2027-01-09 23:59, Tokyo time
 
     Released (1)
@@ -83,7 +82,7 @@ test "a pass releases the implants of its own load, and not those of the next" {
   clinic.packs["P-105"] = pack_of("A-41", ["mirror", "screw"])
   clinic.packs["P-106"] = pack_of("A-42", ["screw"])
   clinic.packs["P-107"] = pack_of("A-42", ["mirror"])
-  expect report.render(release.assess(clinic, january("08 08:30"))) == """
+  expect report_on(clinic) == """
     Instrument packs at 2027-01-08 08:30, Tokyo time
 
     Released (2)

@@ -1,5 +1,6 @@
 // "Missing evidence never releases a pack", tried on the JSON that the staff write.
 import json { Tree }
+import ./answers { findings_of }
 import ./cycles { Measure }
 import ./findings { Findings, Gap }
 import ./records { PackId }
@@ -57,7 +58,7 @@ fn released_by(source: Str, now: Moment) -> List<PackId> {
 
 fn good_pack_without(path: Str) -> Findings {
   clinic = records.from_json(leave_out(path, json.encode(good_records())))
-  release.assess(clinic, january("08 08:00")).packs["P1"]
+  findings_of("P1", clinic)
 }
 
 fn gaps_without(path: Str) -> List<Gap> {

@@ -1,9 +1,9 @@
+import ./answers { json_error_in }
 import ./samples { january, morning }
 
 // Why the example is refused after an edit.
 fn refusal(original: Str, edited: Str) -> Text {
-  _ = from_json(morning.replace(original, edited)) catch e { return "{e.reason}" }
-  "accepted"
+  json_error_in(morning.replace(original, edited)).map(error => "{error.reason}") else "accepted"
 }
 
 test "the example is read exactly" {

@@ -1,8 +1,9 @@
+import ./answers { report_on }
 import ./cycles { Demand }
 import ./samples { helix, january, morning, morning_report, use_of }
 
 test "the example's report" {
-  expect render(release.assess(records.from_json(morning), january("08 08:30"))) == morning_report
+  expect report_on(records.from_json(morning)) == morning_report
 }
 
 test "a hold with no pass before it, that has ended" {

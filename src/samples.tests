@@ -13,6 +13,9 @@ pub fn january(day_and_time: Str) -> Moment {
   time.parse("2027-01-{day_and_time.replace(" ", "T")}:00+09:00") else panic("that's a time")
 }
 
+// When the examples are judged.
+pub const opening = january("08 08:30")
+
 pub const good_readings = Readings {
   lowest_celsius: 134.5,
   highest_celsius: 135.5,

@@ -1,13 +1,6 @@
+import ./answers { refusal_of }
 import ./records { Outcome, Readings, Records }
-import ./release
-import ./report
-import ./samples { good_records, helix, january, load_at, spore }
-
-// The message that the records are refused with.
-fn refusal(clinic: Records) -> Text? {
-  _ = release.assess(clinic, january("08 08:00")) catch e { return report.describe_bad_record(e) }
-  none
-}
+import ./samples { good_records, helix, load_at, spore }
 
 test "tests out of order are refused whatever their outcomes, and whatever is listed between them" {
   above = helix("06 08:00", each(Outcome.all))
@@ -19,7 +12,7 @@ test "tests out of order are refused whatever their outcomes, and whatever is li
   var clinic = good_records()
   clinic.tables.machines["B"] = clinic.tables.machines["A"]
   clinic.machine_tests += [above, between, below]
-  expect refusal(clinic)
+  expect refusal_of(clinic)
     == "helix test of machine A at 2027-01-06 07:59:59: it's listed after the one at 2027-01-06 08:00, but they must be oldest first"
 }
 
@@ -29,7 +22,7 @@ fn accepts_tests(first: MachineTest, second: MachineTest) -> Bool {
   clinic.tables.machines["B"] = clinic.tables.machines["A"]
   clinic.loads["L2"] = load_at("05 10:00")
   clinic.machine_tests += [first, second]
-  refusal(clinic) is none
+  refusal_of(clinic) is none
 }
 
 fn on_b(run: MachineTest) -> MachineTest { MachineTest { ..run, machine: "B" } }
@@ -58,7 +51,7 @@ test "a pass and a failure that are seconds apart are named with their seconds" 
     failure,
     MachineTest { ..failure, at: failure.at + 1s, outcome: :passed },
   ]
-  expect refusal(clinic)
+  expect refusal_of(clinic)
     == "load L1: one spore test failed at 2027-01-05 09:10, and another passed at 2027-01-05 09:10:01: give tests from one load the same time"
 }
 
@@ -74,7 +67,7 @@ fn accepts_load(length: Duration, hold_seconds: Amount?, drying_seconds: Amount?
     readings: Readings { hold_seconds, drying_seconds },
   }
 
-  refusal(clinic) is none
+  refusal_of(clinic) is none
 }
 
 test accepts_load {
@@ -104,5 +97,5 @@ test "a limit of zero or less is named, even for a cycle that no load ran" {
     ("min_drying_seconds", CycleLimits { ..good, min_drying_seconds: limit }),
   )
   clinic.tables.categories["solid"].cycles["N134"] = limits
-  expect refusal(clinic) == "category solid, cycle N134: {field} must be above zero"
+  expect refusal_of(clinic) == "category solid, cycle N134: {field} must be above zero"
 }

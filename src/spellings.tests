@@ -1,8 +1,8 @@
 // "Every pack has exactly one status", for a reader who can't see how an id was typed.
 import unicode
+import ./answers { bad_record_in }
 import ./records { Kit, KitId, LoadId, PackId, Records }
-import ./release
-import ./samples { good_pack, good_records, january, load_at, use_of }
+import ./samples { good_pack, good_records, load_at, use_of }
 import ./tables { MachineId }
 
 type Thing = machine | load | pack | kit
@@ -83,8 +83,7 @@ fn is_accepted(thing: Thing, ids: [Text]) -> Bool {
     }
   }
 
-  _ = release.assess(clinic, january("08 08:00")) catch _ { return false }
-  true
+  bad_record_in(clinic) is none
 }
 
 test "nothing is listed under two spellings of its id" (thing: Thing, one: Slips, other: Slips) {
@@ -117,9 +116,9 @@ test "a use has to spell its pack's id as the packs do" (one: Slips, other: Slip
   clinic.packs[listed] = good_pack()
   clinic.uses = [use_of("V-1", used, "L1", "05 10:00")]
   if used == listed {
-    expect release.assess(clinic, january("08 08:00")) succeeds
+    expect bad_record_in(clinic) is none
   } else {
-    expect release.assess(clinic, january("08 08:00")) fails :bad_use(_, :pack_misspelled(_))
+    expect bad_record_in(clinic) is some(:bad_use(_, :pack_misspelled(_)))
   }
 }
 

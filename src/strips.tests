@@ -1,7 +1,6 @@
+import ./answers { report_on }
 import ./records { Outcome }
-import ./release
-import ./report
-import ./samples { clinic_tables, good_pack, january, morning, use_of }
+import ./samples { clinic_tables, good_pack, morning, use_of }
 
 fn check_with(strips: [Strip], load_strips: [Strip] = []) -> Findings {
   check_strips(Pack { ..good_pack(), strips }, load_strips, clinic_tables())
@@ -78,10 +77,6 @@ fn with_load_strips(listed: Str) -> records.Records {
   clinic.packs["P-105"] = Pack { ..clinic.packs["P-101"], load: "A-42" }
   clinic.loads["A-42"] = samples.load_at("07 14:30")
   clinic
-}
-
-fn report_on(clinic: records.Records) -> Text {
-  report.render(release.assess(clinic, january("08 08:30")))
 }
 
 test "a load's passed strip releases its own packs, and no others" {

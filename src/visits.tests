@@ -1,5 +1,5 @@
+import ./answers { bad_record_in, findings_of, refusal_of, report_on }
 import ./release
-import ./report
 import ./samples { incubating_records, january, load_at, spore, use_of }
 
 // The message that the records are refused with, if they have this use after a good one. Load A-41
@@ -8,8 +8,7 @@ fn refusal(use: Use) -> Text? {
   var clinic = incubating_records()
   clinic.loads["C-1"] = Load { ..load_at("07 09:00"), machine: "C" }
   clinic.uses = [use_of("V-0", "P-101", "A-41", "07 15:00"), use]
-  _ = release.assess(clinic, january("08 08:30")) catch e { return report.describe_bad_record(e) }
-  none
+  refusal_of(clinic)
 }
 
 test refusal {
@@ -37,12 +36,9 @@ fn is_refused_from(started: Moment, used: Moment) -> Bool {
   var clinic = incubating_records()
   clinic.loads["A-40"] = Load { machine: "A", cycle: "B134", started, finished: started + 30m }
   clinic.uses = [Use { visit: "V-1", pack: "P-101", load: "A-40", at: used }]
-  _ = release.assess(clinic, january("08 08:30")) catch e {
-    expect e == :bad_use(clinic.uses[0], :pack_in_later_load("A-41"))
-    return true
-  }
-
-  false
+  bad = bad_record_in(clinic) else return false
+  expect bad == :bad_use(clinic.uses[0], :pack_in_later_load("A-41"))
+  true
 }
 
 test is_refused_from {
@@ -55,11 +51,10 @@ test is_refused_from {
 }
 
 // P-101 is in load A-41, which started at 12:30 on the 7th. Load A-40 was that morning's.
-fn findings_after(uses: List<Use>, load: records.LoadId? = "A-41") -> Findings {
+fn with_uses(uses: List<Use>) -> Records {
   var clinic = Records { ..incubating_records(), uses }
   clinic.loads["A-40"] = load_at("07 09:00")
-  clinic.packs["P-101"].load = load
-  release.assess(clinic, january("08 08:30")).packs["P-101"]
+  clinic
 }
 
 test "a pack has a reason for each use since its load started, in the order of the records" {
@@ -67,18 +62,18 @@ test "a pack has a reason for each use since its load started, in the order of t
   at_start = use_of("V-1", "P-101", "A-40", "07 12:30")
   just_before = Use { ..at_start, at: at_start.at - 1us }
   another_pack = use_of("V-3", "P-102", "A-41", "07 15:00")
-  expect findings_after([later, just_before, another_pack, at_start])
+  expect findings_of("P-101", with_uses([later, just_before, another_pack, at_start]))
     == Findings { faults: [:used(later), :used(at_start)] }
-  expect findings_after([just_before, another_pack]).status() == :released
+  expect findings_of("P-101", with_uses([just_before, another_pack])).status() == :released
 }
 
 test "a used pack waits if there's no record of its load" {
-  uses: List<Use> = [use_of("V-1", "P-101", "A-41", "07 15:00")]
-  expect findings_after(uses, none) == Findings { gaps: [:no_load] }
-  expect findings_after(uses, "A-42") == Findings { gaps: [:unknown_load("A-42")] }
+  var clinic = with_uses([use_of("V-1", "P-101", "A-41", "07 15:00")])
+  clinic.packs["P-101"].load = none
+  expect findings_of("P-101", clinic) == Findings { gaps: [:no_load] }
+  clinic.packs["P-101"].load = "A-42"
+  expect findings_of("P-101", clinic) == Findings { gaps: [:unknown_load("A-42")] }
 }
-
-fn report_on(clinic: Records) -> Text { report.render(release.assess(clinic, january("08 08:30"))) }
 
 test "a visit comes once, placed by its first use from a held load" {
   var clinic = incubating_records()
