@@ -1,11 +1,11 @@
 import ./answers { findings_of, report_on }
 import ./findings { Findings }
 import ./records { Outcome }
-import ./samples { incubating_records, january, spore }
+import ./samples { three_day_spore_example, january, spore }
 
 test "Thursday's test makes no pack wait until Saturday has ended in Tokyo" {
   unread = spore("07 12:40", :pending)
-  var clinic = incubating_records()
+  var clinic = three_day_spore_example()
   clinic.machine_tests.push(unread)
   expect findings_of("P-101", clinic, january("10 00:00") - 1us).status() == :released
   expect findings_of("P-101", clinic, january("10 00:00"))
@@ -13,7 +13,7 @@ test "Thursday's test makes no pack wait until Saturday has ended in Tokyo" {
 }
 
 test "incubation days are for one kind of test on one machine" {
-  var clinic = incubating_records()
+  var clinic = three_day_spore_example()
   clinic.tables.machines["B"].incubation_days["helix"] = 3
   unread = MachineTest { ..spore("08 08:00", :pending), kind: "helix" }
   clinic.machine_tests.push(unread)
@@ -21,26 +21,26 @@ test "incubation days are for one kind of test on one machine" {
 }
 
 test "an incubating test covers no load" {
-  var clinic = incubating_records()
+  var clinic = three_day_spore_example()
   clinic.machine_tests[0] = spore("07 12:40", :pending)
   expect findings_of("P-101", clinic) == Findings { gaps: [:no_current_test("spore")] }
 }
 
 test "a failure holds loads however soon it's read, and an incubating test doesn't end the hold" {
-  var clinic = incubating_records()
+  var clinic = three_day_spore_example()
   clinic.machine_tests += [spore("07 08:00", :failed), spore("07 09:00", :pending)]
   expect findings_of("P-101", clinic).status() == :reprocess
 }
 
 test "an incubating test doesn't excuse an overdue one" {
   overdue = spore("05 12:40", :pending)
-  var clinic = incubating_records()
+  var clinic = three_day_spore_example()
   clinic.machine_tests += [overdue, spore("07 09:00", :pending)]
   expect findings_of("P-101", clinic) == Findings { gaps: [:test_pending(overdue)] }
 }
 
 test "an overdue test is reported as any unread one is" {
-  var clinic = incubating_records()
+  var clinic = three_day_spore_example()
   clinic.machine_tests.push(spore("07 12:40", :pending))
   expect report_on(clinic, january("10 00:00")) == """
     Instrument packs at 2027-01-10 00:00, Tokyo time
@@ -66,7 +66,7 @@ test "an overdue test is reported as any unread one is" {
 }
 
 test "the report ends with the unread tests that aren't due, in the order of the records" {
-  var clinic = incubating_records()
+  var clinic = three_day_spore_example()
   clinic.tables.machines["A"].incubation_days["helix"] = 30
   clinic.machine_tests += [
     spore("05 23:59", :pending),

@@ -1,16 +1,25 @@
 import ./answers { report_on }
 import ./records { LoadId, Records }
-import ./samples { helix, incubating_records, january, load_at, spore }
+import ./samples { helix, january, load_at, spore, three_day_spore_example }
+
+// A screw is an implant, which needs a spore test to pass in its own load.
+fn implant_example() -> Records {
+  var clinic = three_day_spore_example()
+  solid = copy clinic.tables.categories["solid"]
+  clinic.tables.categories["implant"] = tables.Category { ..solid, load_tests: ["spore"] }
+  clinic.tables.instruments["screw"] = tables.Instrument { category: "implant" }
+  clinic
+}
 
 // A good pack with one of each of these instruments.
 fn pack_of(load: LoadId, instruments: [tables.InstrumentName]) -> Pack {
   contents = Map.of(instruments, instrument => (copy instrument, records.Count(1)))
-  Pack { ..incubating_records().packs["P-101"], load, contents, kit: none }
+  Pack { ..implant_example().packs["P-101"], load, contents, kit: none }
 }
 
 // Checks a screw from load A-41, which ran from 12:30 to 13:15.
 fn check_screw(run: MachineTest) -> Findings {
-  clinic = incubating_records()
+  clinic = implant_example()
   check_load_tests(pack_of("A-41", ["screw"]), clinic.loads["A-41"], clinic.tables, [run])
 }
 
@@ -34,7 +43,7 @@ test "only a pass of that kind on that machine counts" {
 }
 
 test "each missing kind is one reason, however many instruments need it" {
-  var clinic = incubating_records()
+  var clinic = implant_example()
   clinic.tables.categories["solid"].load_tests = ["helix", "spore", "helix"]
   pack = pack_of("A-41", ["screw", "laser", "mirror", "forceps"])
   expect check_load_tests(pack, clinic.loads["A-41"], clinic.tables, []).gaps
@@ -42,7 +51,7 @@ test "each missing kind is one reason, however many instruments need it" {
 }
 
 test "while spores incubate, an implant waits, and so does a load that the last pass doesn't cover" {
-  var clinic = incubating_records()
+  var clinic = implant_example()
   clinic.machine_tests[0] = spore("01 08:30", :passed)
   clinic.machine_tests += [spore("07 12:40", :pending), helix("08 08:00", :passed)]
   clinic.loads["A-42"] = load_at("08 10:00")
@@ -76,7 +85,7 @@ test "while spores incubate, an implant waits, and so does a load that the last 
 }
 
 test "a pass releases the implants of its own load, and not those of the next" {
-  var clinic = Records { ..incubating_records(), packs: Map(), kits: Map() }
+  var clinic = Records { ..implant_example(), packs: Map(), kits: Map() }
   clinic.machine_tests += [spore("07 13:15", :passed), spore("08 08:00", :pending)]
   clinic.loads["A-42"] = load_at("07 13:16")
   clinic.packs["P-105"] = pack_of("A-41", ["mirror", "screw"])

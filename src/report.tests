@@ -1,10 +1,8 @@
 import ./answers { report_on }
 import ./cycles { Demand }
-import ./samples { helix, january, morning, morning_report, use_of }
+import ./samples { example, helix, january, morning_report, use_of }
 
-test "the example's report" {
-  expect report_on(records.from_json(morning)) == morning_report
-}
+test "the example's report" { expect report_on(example()) == morning_report }
 
 test "a hold with no pass before it, that has ended" {
   hold = Hold { cause: helix("06 08:00", :failed), last_pass: none, next_pass: january("06 08:40") }

@@ -101,15 +101,20 @@ pub fn good_records() -> Records {
   }
 }
 
-// The example with just P-101 and its kit, where machine A's spore test takes three days to read.
-// A screw is an implant, which needs that test to pass in its own load.
-pub fn incubating_records() -> Records {
-  source = morning.replace(`"spore": 7 }`, `"spore": 7 }, "incubation_days": { "spore": 3 }`)
-  var clinic = records.from_json(source)
-  solid = copy clinic.tables.categories["solid"]
-  clinic.tables.categories["implant"] = Category { ..solid, load_tests: ["spore"] }
-  clinic.tables.instruments["screw"] = Instrument { category: "implant" }
+// examples/morning.json, as it's read.
+pub fn example() -> Records { records.from_json(morning) }
+
+// The example with just P-101, which is released from load A-41, and its kit.
+pub fn one_pack_example() -> Records {
+  var clinic = example()
   clinic.packs.retain((id, _) => id == "P-101")
   clinic.kits.retain((id, _) => id == "exam")
+  clinic
+}
+
+// The same, where a spore test of machine A would take three days to read.
+pub fn three_day_spore_example() -> Records {
+  var clinic = one_pack_example()
+  clinic.tables.machines["A"].incubation_days["spore"] = 3
   clinic
 }

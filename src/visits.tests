@@ -1,11 +1,11 @@
 import ./answers { bad_record_in, findings_of, refusal_of, report_on }
 import ./release
-import ./samples { incubating_records, january, load_at, spore, use_of }
+import ./samples { january, load_at, one_pack_example, spore, three_day_spore_example, use_of }
 
 // The message that the records are refused with, if they have this use after a good one. Load A-41
 // finished at 13:15 on the 7th.
 fn refusal(use: Use) -> Text? {
-  var clinic = incubating_records()
+  var clinic = one_pack_example()
   clinic.loads["C-1"] = Load { ..load_at("07 09:00"), machine: "C" }
   clinic.uses = [use_of("V-0", "P-101", "A-41", "07 15:00"), use]
   refusal_of(clinic)
@@ -33,7 +33,7 @@ test "a use is refused a moment before its load finished, or a moment after the 
 // Whether a use of P-101 from another load is refused. The packs have it in load A-41, which ran
 // from 12:30 to 13:15 on the 7th.
 fn is_refused_from(started: Moment, used: Moment) -> Bool {
-  var clinic = incubating_records()
+  var clinic = one_pack_example()
   clinic.loads["A-40"] = Load { machine: "A", cycle: "B134", started, finished: started + 30m }
   clinic.uses = [Use { visit: "V-1", pack: "P-101", load: "A-40", at: used }]
   bad = bad_record_in(clinic) else return false
@@ -52,7 +52,7 @@ test is_refused_from {
 
 // P-101 is in load A-41, which started at 12:30 on the 7th. Load A-40 was that morning's.
 fn with_uses(uses: List<Use>) -> Records {
-  var clinic = Records { ..incubating_records(), uses }
+  var clinic = Records { ..one_pack_example(), uses }
   clinic.loads["A-40"] = load_at("07 09:00")
   clinic
 }
@@ -76,7 +76,7 @@ test "a used pack waits if there's no record of its load" {
 }
 
 test "a visit comes once, placed by its first use from a held load" {
-  var clinic = incubating_records()
+  var clinic = one_pack_example()
   clinic.uses = [
     use_of("V-1", "P-101", "A-41", "07 15:00"),
     use_of("V-3", "P-089", "A-41", "07 18:45"),
@@ -115,7 +115,7 @@ test "a visit comes once, placed by its first use from a held load" {
 }
 
 test "a use is traced by its own load, though its pack has been sterilized again" {
-  var clinic = incubating_records()
+  var clinic = three_day_spore_example()
   clinic.machine_tests.push(spore("07 12:40", :pending))
   clinic.loads["B-15"] = Load { ..load_at("06 17:00"), machine: "B" }
   clinic.loads["B-16"] = Load { ..load_at("07 09:00"), machine: "B" }
@@ -152,7 +152,7 @@ test "a use is traced by its own load, though its pack has been sterilized again
 }
 
 test "a use from a held load is followed up, whether it came before the failure or after it" {
-  var clinic = Records { ..incubating_records(), kits: Map() }
+  var clinic = Records { ..three_day_spore_example(), kits: Map() }
   clinic.packs["P-101"].kit = none
   clinic.machine_tests.retain(run => run.machine == "A")
   clinic.machine_tests += [spore("06 09:00", :failed), spore("07 09:00", :pending)]
@@ -194,7 +194,7 @@ test "a use from a held load is followed up, whether it came before the failure 
 }
 
 test "an overdue test or a failed strip has no visit followed up" {
-  var clinic = incubating_records()
+  var clinic = three_day_spore_example()
   clinic.machine_tests.push(spore("05 09:00", :pending))
   clinic.packs["P-101"].strips[0].outcome = :failed
   clinic.uses = [use_of("V-1", "P-101", "A-41", "07 15:00")]
