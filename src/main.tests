@@ -65,7 +65,7 @@ test "a machine test with no outcome is refused, since it may have failed" with 
 test "a missing file or a bad option exits with 2" with scenarios {
   with_tool(() => {
     expect run_command("x") == refused(2, `"x": no such file or folder`)
-    expect run_command("morning.json --at tomorrow")
+    expect run_command("morning.json --at {each("tomorrow", "2027-01-08T08:30:00")}")
       == refused(2, "--at must be a date and time, such as 2026-01-02T03:04:05+09:00 (see --help)")
   })
 }

@@ -118,3 +118,20 @@ pub fn three_day_spore_example() -> Records {
   clinic.tables.machines["A"].incubation_days["spore"] = 3
   clinic
 }
+
+// The example's tables, its two loads and its passed machine tests, with no packs or kits.
+pub fn empty_shelf_example() -> Records {
+  var clinic = Records { ..example(), packs: Map(), kits: Map() }
+  clinic.machine_tests.retain(run => run.outcome == :passed)
+  clinic
+}
+
+// A pack that the example would release from load A-41.
+pub fn mirror_pack() -> Pack {
+  Pack {
+    ..good_pack(),
+    contents: Map.of_pairs([("mirror", 1)]),
+    load: "A-41",
+    strips: [Strip { kind: "type 4", outcome: :passed }],
+  }
+}

@@ -1,6 +1,6 @@
 import ./answers { refusal_of }
 import ./records { Outcome, Readings, Records }
-import ./samples { good_records, helix, load_at, spore }
+import ./samples { example, good_records, helix, load_at, spore, use_of }
 
 test "tests out of order are refused whatever their outcomes, and whatever is listed between them" {
   above = helix("06 08:00", each(Outcome.all))
@@ -98,4 +98,65 @@ test "a limit of zero or less is named, even for a cycle that no load ran" {
   )
   clinic.tables.categories["solid"].cycles["N134"] = limits
   expect refusal_of(clinic) == "category solid, cycle N134: {field} must be above zero"
+}
+
+// One mistake for each refusal, in the order that they're looked for.
+type Mistake =
+  | test_on_unknown_machine
+  | test_in_future
+  | unknown_kit
+  | machine_listed_twice
+  | load_listed_twice
+  | pack_listed_twice
+  | kit_listed_twice
+  | tests_out_of_order
+  | readings_dont_fit
+  | limit_of_zero
+  | incubation_of_unlisted_kind
+  | use_of_unknown_load
+  | split_result
+
+fn example_with(mistakes: [Mistake]) -> Records {
+  var clinic = example()
+  for mistake in mistakes {
+    match mistake {
+      :test_on_unknown_machine =>
+        clinic.machine_tests.push(MachineTest { ..helix("07 09:00", :passed), machine: "C" })
+      :test_in_future => clinic.machine_tests.push(helix("09 08:00", :passed))
+      :unknown_kit => clinic.packs["P-104"].kit = "surgery"
+      :machine_listed_twice => clinic.tables.machines["a"] = clinic.tables.machines["A"]
+      :load_listed_twice => clinic.loads["a-41"] = clinic.loads["A-41"]
+      :pack_listed_twice => clinic.packs["p-101"] = clinic.packs["P-101"]
+      :kit_listed_twice => clinic.kits["Exam"] = clinic.kits["exam"]
+      :tests_out_of_order => clinic.machine_tests[3].at -= 24h * 365
+      :readings_dont_fit => clinic.loads["B-17"].readings.hold_seconds = 3601
+      :limit_of_zero => clinic.tables.categories["hollow"].cycles["B134"].min_kpa = 0
+      :incubation_of_unlisted_kind => clinic.tables.machines["B"].incubation_days["spore"] = 3
+      :use_of_unknown_load => clinic.uses.push(use_of("V-1", "P-090", "B-71", "07 18:30"))
+      :split_result =>
+        clinic.machine_tests += [spore("07 12:40", :failed), spore("07 12:41", :passed)]
+    }
+  }
+
+  clinic
+}
+
+test "of several mistakes, the one that's looked for first is reported" {
+  first = each(0..Mistake.all.size)
+  alone = refusal_of(example_with([Mistake.all[first]]))
+  expect alone is not none
+  expect refusal_of(example_with(Mistake.all[first..])) == alone
+}
+
+test "an unlisted kit, a reading and a use are each reported ahead of later mistakes" {
+  expect refusal_of(example_with([:limit_of_zero, :tests_out_of_order, :unknown_kit]))
+    == "pack P-104: kit surgery isn't listed"
+  expect refusal_of(example_with([
+    :incubation_of_unlisted_kind,
+    :readings_dont_fit,
+    :use_of_unknown_load,
+  ]))
+    == "load B-17: the holding and drying times can't be negative, or together longer than the load"
+  expect refusal_of(example_with([:split_result, :use_of_unknown_load]))
+    == "pack P-090 on visit V-1: load B-71 has no record"
 }

@@ -1,6 +1,8 @@
 import ./answers { report_on }
-import ./records { Outcome }
-import ./samples { clinic_tables, good_pack, morning, use_of }
+import ./records { Load, Outcome, Records }
+import ./samples {
+  clinic_tables, empty_shelf_example, good_pack, load_at, mirror_pack, morning, use_of,
+}
 
 fn check_with(strips: [Strip], load_strips: [Strip] = []) -> Findings {
   check_strips(Pack { ..good_pack(), strips }, load_strips, clinic_tables())
@@ -68,14 +70,14 @@ test "a kind that the load doesn't list is judged from the pack's own strips" {
 
 // The example without its kits, and with these strips in load A-41. P-101 has no strip of its own,
 // and P-103's is unread. Load A-42 ran next, and has P-105, which has no strip either.
-fn with_load_strips(listed: Str) -> records.Records {
+fn with_load_strips(listed: Str) -> Records {
   source = morning.replace(`"A-41": {`, `"A-41": { "strips": [` + listed + "],")
   var clinic = records.from_json(source)
   clinic.kits.clear()
   for _, edit pack in clinic.packs { pack.kit = none }
   clinic.packs["P-101"].strips.clear()
   clinic.packs["P-105"] = Pack { ..clinic.packs["P-101"], load: "A-42" }
-  clinic.loads["A-42"] = samples.load_at("07 14:30")
+  clinic.loads["A-42"] = load_at("07 14:30")
   clinic
 }
 
@@ -140,6 +142,49 @@ test "a load's failed strip holds no other load, and lists no visit" {
     Failed machine tests (1)
       helix test of machine B at 2027-01-08 08:00
         - holds every load since the pass at 2027-01-07 08:00, until that test passes again
+
+    """
+}
+
+test "the report gives a pack's failed strip beside its load's, unless both are failures of one kind" {
+  var clinic = empty_shelf_example()
+  clinic.loads["A-41"].strips = [type_4(:passed)]
+  clinic.loads["A-42"] = Load { ..load_at("07 14:00"), strips: [type_4(:pending)] }
+  clinic.loads["A-43"] = Load { ..load_at("07 15:00"), strips: [type_4(:failed), type_4(:failed)] }
+  clinic.packs["S-1"] = Pack { ..mirror_pack(), load: "A-41", strips: [type_4(:failed)] }
+  clinic.packs["S-2"] = Pack { ..mirror_pack(), load: "A-42", strips: [type_4(:failed)] }
+  clinic.packs["S-3"] = Pack { ..mirror_pack(), load: "A-43", strips: [type_4(:failed)] }
+  clinic.packs["S-4"] = Pack {
+    ..mirror_pack(),
+    load: "A-43",
+    strips: [Strip { kind: "type 5" }, Strip { kind: "type 6", outcome: :failed }],
+  }
+
+  expect report_on(clinic) == """
+    Instrument packs at 2027-01-08 08:30, Tokyo time
+
+    Released (0)
+
+    Waiting (0)
+
+    Due for reprocessing (4)
+      S-1
+        - the type 4 strip failed
+      S-2
+        - the type 4 strip failed
+        - no result yet for the load's type 4 strip
+      S-3
+        - the load's type 4 strip failed
+        - the load's type 4 strip failed
+      S-4
+        - the type 6 strip failed
+        - the load's type 4 strip failed
+        - the load's type 4 strip failed
+        - no result yet for the type 5 strip
+
+    Incomplete kits (0)
+
+    Failed machine tests (0)
 
     """
 }
