@@ -9,11 +9,11 @@ import ./src/holds
 import ./src/incubation
 import ./src/kits
 import ./src/records
+import ./src/refusals
 import ./src/release
 import ./src/report
 import ./src/spellings
 import ./src/tables
-import ./src/visits
 
 // Reads records from JSON, and refuses a repeated or misspelled field.
 pub fn from_json(source: [u8]) -> Records fails json.Error { records.from_json(source) }
@@ -21,7 +21,7 @@ pub fn from_json(source: [u8]) -> Records fails json.Error { records.from_json(s
 // Gives each pack its status at the time `now`, and finds the incomplete kits.
 pub fn assess(clinic: Records, now: Moment) -> Assessment fails BadRecord {
   // So all that's proved of `release.assess` holds here too.
-  claim fails == release.has_bad_record(clinic, now)
+  claim fails == refusals.has_bad_record(clinic, now)
   claim if succeeds { identical(result, release.assess(clinic, now)) }
 
   release.assess(clinic, now)
@@ -81,6 +81,6 @@ pub type Miss = cycles.Miss
 pub type Measure = cycles.Measure
 pub type Demand = cycles.Demand
 pub type Shortfall = kits.Shortfall
-pub type BadRecord = release.BadRecord
-pub type UseMistake = visits.UseMistake
+pub type BadRecord = refusals.BadRecord
+pub type UseMistake = refusals.UseMistake
 pub type Lookalikes = spellings.Lookalikes

@@ -2,7 +2,8 @@
 import json
 import ./findings { Findings }
 import ./records { PackId, Records }
-import ./release { BadRecord }
+import ./refusals { BadRecord }
+import ./release
 import ./report
 import ./samples { opening }
 

@@ -1,7 +1,7 @@
 // Tells which unread machine tests aren't due yet.
 import time
 import ./records { MachineTest }
-import ./tables { IncubationDays, Machine, MachineId, TestKind }
+import ./tables { IncubationDays, Machine, MachineId }
 import ./tokyo
 
 // A test whose result is due by the end of the day `due`, in Tokyo.
@@ -39,24 +39,4 @@ pub fn find_incubating(
 
 fn days_for(run: MachineTest, machines: Map<MachineId, Machine>) -> IncubationDays? {
   (try machines.get(run.machine)).incubation_days.get(run.kind)
-}
-
-// Some machine has incubation days for a kind that isn't among its tests.
-pub spec fn has_unlisted_kind(machines: Map<MachineId, Machine>) -> Bool {
-  opaque
-  any _, machine in machines {
-    any kind, _ in machine.incubation_days { not machine.tests.has(kind) }
-  }
-}
-
-pub fn find_unlisted_kind(machines: Map<MachineId, Machine>) -> (MachineId, TestKind)? {
-  claim (result is not none) == has_unlisted_kind(machines)
-
-  for id, machine in machines {
-    for kind, _ in machine.incubation_days {
-      if not machine.tests.has(kind) { return (id, kind) }
-    }
-  }
-
-  none
 }

@@ -1,17 +1,15 @@
-// The library's entry point. `assess` follows each pack's chain of evidence, and gives it a status.
-import ./cycles { Measure }
+// Judges the packs. `assess` follows each one's chain of evidence, and gives it a status.
+import ./cycles
 import ./findings { Findings }
 import ./holds { Doubts, Hold }
 import ./incubation { Incubation }
 import ./kits { Shortfall }
 import ./load_tests
 import ./machines
-import ./records { KitId, Load, LoadId, MachineTest, Pack, PackId, Records, Strip, Use, VisitId }
-import ./slips
-import ./spellings { Lookalikes }
+import ./records { KitId, Load, LoadId, Pack, PackId, Records, Strip, Use, VisitId }
+import ./refusals { BadRecord }
 import ./strips
-import ./tables { CategoryName, CycleName, MachineId, TestKind }
-import ./visits { UseMistake }
+import ./visits
 import ./wrappings
 
 // Each is in the order of the records. Ask a pack's findings for its `status()`.
@@ -23,20 +21,6 @@ pub data Assessment {
   incubating: List<Incubation>,
   follow_ups: Map<VisitId, List<Use>>,
 }
-
-// A mistake that could put a hold on the wrong loads, pass a bad cycle, give one pack two statuses,
-// release a used pack, or leave an incomplete kit or a visit out of the answer.
-pub type BadRecord =
-  | test_on_unknown_machine(MachineTest)
-  | test_in_future(MachineTest)
-  | tests_out_of_order(above: MachineTest, below: MachineTest)
-  | readings_dont_fit(LoadId)
-  | limit_of_zero_or_less(CategoryName, CycleName, Measure)
-  | unknown_kit(PackId, KitId)
-  | listed_twice(Lookalikes)
-  | incubation_of_unlisted_kind(MachineId, TestKind)
-  | bad_use(Use, UseMistake)
-  | split_result(load: LoadId, failure: MachineTest, pass: MachineTest)
 
 // The whole chain of evidence for one pack.
 pub spec fn is_fit_for_use(id: PackId, pack: Pack, clinic: Records, now: Moment) -> Bool {
@@ -87,28 +71,8 @@ pub spec fn is_in_held_load(pack: Pack, clinic: Records) -> Bool {
     and holds.is_held(load, clinic.machine_tests)
 }
 
-pub spec fn has_bad_record(clinic: Records, now: Moment) -> Bool {
-  clinic.machine_tests.any(run => run.at > now or not clinic.tables.machines.has(run.machine))
-    or (any _, pack in clinic.packs { pack.kit is some(kit) and not clinic.kits.has(kit) })
-    or spellings.has_lookalikes(clinic.tables.machines.keys())
-    or spellings.has_lookalikes(clinic.loads.keys())
-    or spellings.has_lookalikes(clinic.packs.keys())
-    or spellings.has_lookalikes(clinic.kits.keys())
-    or has_slip(clinic)
-    or incubation.has_unlisted_kind(clinic.tables.machines)
-    or visits.has_bad_use(clinic, now)
-    or slips.has_split_result(clinic.loads, clinic.machine_tests)
-}
-
-spec fn has_slip(clinic: Records) -> Bool {
-  opaque
-  slips.has_tests_out_of_order(clinic.machine_tests)
-    or (any _, load in clinic.loads { not slips.has_room_for_readings(load) })
-    or slips.has_limit_of_zero_or_less(clinic.tables)
-}
-
 pub fn assess(clinic: Records, now: Moment) -> Assessment fails BadRecord {
-  claim fails == has_bad_record(clinic, now)
+  claim fails == refusals.has_bad_record(clinic, now)
 
   // Every pack has a status, and nothing else does.
   claim if succeeds {
@@ -184,7 +148,7 @@ pub fn assess(clinic: Records, now: Moment) -> Assessment fails BadRecord {
     }
   }
 
-  refuse_bad_records(clinic, now)
+  refusals.refuse_bad_records(clinic, now)
   doubts = holds.find_doubts(clinic.machine_tests, clinic.tables.machines, now)
   uses_by_pack = visits.group_by_pack(clinic.uses)
   var packs = Map<PackId, Findings>()
@@ -196,50 +160,6 @@ pub fn assess(clinic: Records, now: Moment) -> Assessment fails BadRecord {
   incubating = incubation.find_incubating(clinic.machine_tests, clinic.tables.machines, now)
   follow_ups = visits.find_follow_ups(clinic, doubts.failed)
   Assessment { at: now, holds: doubts.failed, packs, incomplete_kits, incubating, follow_ups }
-}
-
-fn refuse_bad_records(clinic: Records, now: Moment) fails BadRecord {
-  claim fails == has_bad_record(clinic, now)
-
-  for run in clinic.machine_tests {
-    if not clinic.tables.machines.has(run.machine) { fail :test_on_unknown_machine(run) }
-    if run.at > now { fail :test_in_future(run) }
-  }
-
-  for id, pack in clinic.packs {
-    if pack.kit is some(kit) and not clinic.kits.has(kit) { fail :unknown_kit(id, kit) }
-  }
-
-  lookalikes = spellings.find_lookalikes(clinic.tables.machines.keys())
-    else spellings.find_lookalikes(clinic.loads.keys())
-    else spellings.find_lookalikes(clinic.packs.keys())
-    else spellings.find_lookalikes(clinic.kits.keys())
-  if lookalikes is some(ids) { fail :listed_twice(ids) }
-  refuse_slips(clinic)
-  if incubation.find_unlisted_kind(clinic.tables.machines) is some((machine, kind)) {
-    fail :incubation_of_unlisted_kind(machine, kind)
-  }
-
-  if visits.find_bad_use(clinic, now) is some((use, mistake)) { fail :bad_use(use, mistake) }
-  if slips.find_split_result(clinic.loads, clinic.machine_tests) is some((load, failure, pass)) {
-    fail :split_result(load, failure, pass)
-  }
-}
-
-fn refuse_slips(clinic: Records) fails BadRecord {
-  claim fails == has_slip(clinic)
-
-  if slips.find_tests_out_of_order(clinic.machine_tests) is some((above, below)) {
-    fail :tests_out_of_order(above, below)
-  }
-
-  for id, load in clinic.loads {
-    if not slips.readings_fit(load) { fail :readings_dont_fit(id) }
-  }
-
-  if slips.find_limit_of_zero_or_less(clinic.tables) is some((category, cycle, measure)) {
-    fail :limit_of_zero_or_less(category, cycle, measure)
-  }
 }
 
 fn check_pack(

@@ -1,5 +1,5 @@
 import ./answers { findings_of, report_on }
-import ./records { Readings, Strip }
+import ./records { MachineTest, Readings, Strip }
 import ./samples {
   empty_shelf_example, good_pack, good_records, helix, january, load_at, mirror_pack, spore, use_of,
 }

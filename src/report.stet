@@ -5,10 +5,10 @@ import ./holds { Hold }
 import ./incubation { Incubation }
 import ./kits { Shortfall }
 import ./records { KitId, LoadId, MachineTest, PackId, Use, VisitId }
-import ./release { Assessment, BadRecord }
+import ./refusals { BadRecord, UseMistake }
+import ./release { Assessment }
 import ./tables { Amount }
 import ./tokyo
-import ./visits { UseMistake }
 
 data Entry { title: Text, details: List<Text> }
 

@@ -5,8 +5,8 @@ import ./incubation { incubates }
 import ./load_tests
 import ./machines
 import ./records { Load, LoadId, MachineTest, Pack, PackId, Readings, Records, Strip, Use }
-import ./release { has_bad_record, is_fit_for_use, is_spoiled }
-import ./slips
+import ./refusals { has_bad_record }
+import ./release { is_fit_for_use, is_spoiled }
 import ./spellings
 import ./tables { CycleLimits, InstrumentName, Tables, TestKind }
 import ./visits
@@ -301,7 +301,7 @@ pub proof fn missing_readings_decide_nothing(
   spec full = load.readings
   spec partial = Load { ..load, readings: kept }
 
-  require slips.has_room_for_readings(load)
+  require refusals.has_room_for_readings(load)
   require kept.lowest_celsius is none or kept.lowest_celsius == full.lowest_celsius
   require kept.highest_celsius is none or kept.highest_celsius == full.highest_celsius
   require kept.hold_seconds is none or kept.hold_seconds == full.hold_seconds

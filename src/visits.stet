@@ -1,18 +1,7 @@
 // Follows packs to the visits that they were used on.
 import ./findings { Fault, Findings }
 import ./holds { Hold }
-import ./records { Load, LoadId, PackId, Records, Use, VisitId }
-import ./spellings
-import ./tables { MachineId }
-
-// Why a use can't be traced to its load, or might be missed by its pack.
-pub type UseMistake =
-  | unknown_load
-  | unknown_machine(MachineId)
-  | before_load_finished(Moment)
-  | in_future
-  | pack_misspelled(PackId)
-  | pack_in_later_load(LoadId)
+import ./records { Load, PackId, Records, Use, VisitId }
 
 // The pack was used at or after the start of this load.
 pub spec fn is_used_since(load: Load, id: PackId, uses: [Use]) -> Bool {
@@ -78,57 +67,4 @@ pub fn find_follow_ups(clinic: Records, failed: [Hold]) -> Map<VisitId, List<Use
 fn is_covered(use: Use, clinic: Records, failed: [Hold]) -> Bool {
   load = clinic.loads.get(use.load) else return false
   failed.any(hold => hold.covers(load))
-}
-
-pub spec fn has_bad_use(clinic: Records, now: Moment) -> Bool {
-  opaque
-  any use in clinic.uses {
-    not is_traceable(use, clinic, now)
-      or spellings.is_misspelled(use.pack, clinic.packs.keys())
-      or is_contradicted(use, clinic)
-  }
-}
-
-spec fn is_traceable(use: Use, clinic: Records, now: Moment) -> Bool {
-  clinic.loads.get(use.load) is some(load)
-    and clinic.tables.machines.has(load.machine)
-    and load.finished <= use.at <= now
-}
-
-// `packs` has the pack in another load, which started no earlier than the use's own, and had
-// finished by the time of the use.
-spec fn is_contradicted(use: Use, clinic: Records) -> Bool {
-  clinic.loads.get(use.load) is some(own)
-    and clinic.packs.get(use.pack) is some(pack)
-    and pack.load is some(other_id)
-    and other_id != use.load
-    and clinic.loads.get(other_id) is some(other)
-    and own.started <= other.started
-    and other.finished <= use.at
-}
-
-pub fn find_bad_use(clinic: Records, now: Moment) -> (Use, UseMistake)? {
-  claim (result is not none) == has_bad_use(clinic, now)
-
-  // Records with no uses needn't pay for the index.
-  if clinic.uses.is_empty() { return none }
-  listed = spellings.index(clinic.packs.keys())
-  for use in clinic.uses {
-    load = clinic.loads.get(use.load) else return (use, :unknown_load)
-    if not clinic.tables.machines.has(load.machine) { return (use, :unknown_machine(load.machine)) }
-    if use.at < load.finished { return (use, :before_load_finished(load.finished)) }
-    if use.at > now { return (use, :in_future) }
-    if listed.other_spelling(use.pack) is some(id) { return (use, :pack_misspelled(id)) }
-    if find_later_load(use, load, clinic) is some(id) { return (use, :pack_in_later_load(id)) }
-  }
-
-  none
-}
-
-fn find_later_load(use: Use, own: Load, clinic: Records) -> LoadId? {
-  pack = try clinic.packs.get(use.pack)
-  id = try pack.load
-  if id == use.load { return none }
-  other = try clinic.loads.get(id)
-  if other.started >= own.started and other.finished <= use.at { id } else { none }
 }

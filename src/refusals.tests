@@ -1,6 +1,7 @@
 import ./answers { refusal_of }
 import ./records { Outcome, Readings, Records }
 import ./samples { example, good_records, helix, load_at, spore, use_of }
+import ./tables { Amount }
 
 test "tests out of order are refused whatever their outcomes, and whatever is listed between them" {
   above = helix("06 08:00", each(Outcome.all))
