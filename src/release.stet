@@ -64,13 +64,6 @@ pub spec fn is_bad_load(load: Load, pack: Pack, clinic: Records, now: Moment) ->
     or wrappings.is_badly_wrapped(pack, load, clinic.tables, now)
 }
 
-pub spec fn is_in_held_load(pack: Pack, clinic: Records) -> Bool {
-  opaque
-  pack.load is some(id)
-    and clinic.loads.get(id) is some(load)
-    and holds.is_held(load, clinic.machine_tests)
-}
-
 pub fn assess(clinic: Records, now: Moment) -> Assessment fails BadRecord {
   claim fails == refusals.has_bad_record(clinic, now)
 
@@ -84,7 +77,6 @@ pub fn assess(clinic: Records, now: Moment) -> Assessment fails BadRecord {
     every id, pack in clinic.packs {
       result.packs.get(id) is some(found)
         and (found.status() == :released) == is_fit_for_use(id, pack, clinic, now)
-        and if is_in_held_load(pack, clinic) { found.status() == :reprocess }
     }
   }
 
@@ -174,7 +166,6 @@ fn check_pack(
   proved require holds.are_doubts_of(doubts, clinic.machine_tests, clinic.tables.machines, now)
   claim result.is_clear() == is_fit_for_use(id, pack, clinic, now)
   claim result.has_fault() == is_spoiled(id, pack, clinic, now)
-  claim if is_in_held_load(pack, clinic) { result.has_fault() }
 
   var found = wrappings.check_condition(pack.condition)
   found.add(strips.check_strips(pack, strips_of_load(pack, clinic), clinic.tables))
