@@ -4,13 +4,13 @@
 import json
 import random
 import time
+import ./answers { bad_record_in, refusal_of, report_on }
 import ./findings { Status }
 import ./records {
   Kit, KitId, Load, LoadId, MachineTest, Outcome, Pack, PackId, Readings, Records, Strip, Use,
   VisitId,
 }
-import ./release
-import ./report
+import ./refusals { BadRecord }
 import ./samples { clinic_tables, good_pack, good_readings, january }
 import ./tables { CycleName, InstrumentName, Machine, MachineId, StripKind, Tables, TestKind }
 
@@ -31,8 +31,13 @@ type PackFlaw =
   | wet
   | failed_strip
 
-// The first two matter only to a handpiece. The last two have no other temperature on record.
-type LoadFlaw = no_pressure | short_hold | wrong_cycle | no_times | cold_highest | hot_lowest
+type LoadFlaw =
+  | no_pressure  // Only a handpiece needs this reading.
+  | short_hold   // It's long enough for a mirror, but not for a handpiece.
+  | wrong_cycle
+  | no_times
+  | cold_highest  // The lowest temperature isn't on record.
+  | hot_lowest    // The highest temperature isn't on record.
 
 type Treatment = exam | filling
 type Tool = mirror | handpiece
@@ -87,8 +92,26 @@ data Step {
   openings: List<Opening> = [],
 }
 
+// A load, with the steps that it starts and ends in.
+data Run { batch: Batch, first_step: Int, last_step: Int }
+
+// A use of a pack, from one of the runs.
+data Usage { visit: Few, pack: Int, load: Int, step: Int, at: Moment, rank: Few }
+
+// A logbook, laid out in time. A load's number is its place in `runs`, and the packs are numbered
+// in the same order. `usages` are in the order of the records.
+data History { policy: Policy, steps: List<Step>, runs: List<Run>, usages: List<Usage> }
+
+// All that was drawn, even if it would have the records refused.
+fn history_of(lines: Logbook, policy: Policy) -> History {
+  steps = steps_of(lines)
+  runs = runs_in(steps)
+  usages: List<Usage> = if policy.records_uses { usages_in(steps, runs) } else { [] }
+  History { policy, steps, runs, usages }
+}
+
 // The last step is empty, and is when the report is made.
-fn all_steps_of(lines: Logbook) -> List<Step> {
+fn steps_of(lines: Logbook) -> List<Step> {
   var steps = List<Step>(), step = Step { at: january("01 08:55") }
   for line in lines {
     if line.event is :next_day {
@@ -112,22 +135,25 @@ fn all_steps_of(lines: Logbook) -> List<Step> {
   steps + [step, Step { at: step.at + 1m }]
 }
 
-// A load that outlasts the logbook ends a minute after the report.
-fn time_of(index: Int, steps: [Step]) -> Moment {
-  steps.get(index)?.at else (steps[steps.size - 1].at + 1m)
+fn runs_in(steps: [Step]) -> List<Run> {
+  var runs = List<Run>()
+  for index, step in steps {
+    runs += step.batches.map(batch => Run {
+      batch,
+      first_step: index,
+      last_step: index + batch.lasts,
+    })
+  }
+
+  runs
 }
 
-// Packs and loads are numbered in order.
-data Usage { visit: Few, pack: Int, load: Int, step: Int, at: Moment, rank: Few }
-
-// Every use, in the order of the records. Nothing is used until some load has finished.
-fn all_usages_in(steps: [Step], policy: Policy) -> List<Usage> {
-  if not policy.records_uses { return [] }
-  var usages = List<Usage>(), last_steps = List<Int>()
+// Nothing is used until some load has finished.
+fn usages_in(steps: [Step], runs: [Run]) -> List<Usage> {
+  loads = List.filled_by(runs.size, load => Int(load))
+  var usages = List<Usage>()
   for index, step in steps {
-    last_steps += step.batches.map(batch => index + batch.lasts)
-    finished =
-      List.filled_by(last_steps.size, load => Int(load)).filter(load => last_steps[load] <= index)
+    finished = loads.filter(load => runs[load].last_step <= index)
     if finished.is_empty() { continue }
     for opening in step.openings {
       load = finished[finished.size - 1 - opening.load % finished.size]
@@ -145,76 +171,79 @@ fn all_usages_in(steps: [Step], policy: Policy) -> List<Usage> {
   usages.sorted_by(usage => usage.rank)
 }
 
+fn History.report_time(self) -> Moment { @steps[@steps.size - 1].at }
+
+// A load that outlasts the logbook ends a minute after the report.
+fn History.time_of(self, step: Int) -> Moment { @steps.get(step)?.at else (@report_time() + 1m) }
+
 // The model
 
 // A pass that ran in the same load as a failure of its kind, but at another step.
 data Clash { load: Int, pass: Check, pass_step: Int, failure_step: Int }
 
-fn clashes_in(steps: [Step]) -> List<Clash> {
-  var clashes = List<Clash>(), load = 0
-  for first, step in steps {
-    for batch in step.batches {
-      during = steps[first..].first_items(batch.lasts + 1)
-      for kind in Kind.all {
-        pass = Check { machine: batch.machine, kind, outcome: :passed }
-        failure = Check { ..pass, outcome: :failed }
-        for passed, one in during {
-          for failed, other in during {
-            if passed != failed and one.checks.has(pass) and other.checks.has(failure) {
-              clashes.push(Clash {
-                load,
-                pass,
-                pass_step: first + passed,
-                failure_step: first + failed,
-              })
-            }
+fn clashes_in(history: History) -> List<Clash> {
+  var clashes = List<Clash>()
+  for load, run in history.runs {
+    during = history.steps[run.first_step..].first_items(run.batch.lasts + 1)
+    for kind in Kind.all {
+      pass = Check { machine: run.batch.machine, kind, outcome: :passed }
+      failure = Check { ..pass, outcome: :failed }
+      for passed, one in during {
+        for failed, other in during {
+          if passed != failed and one.checks.has(pass) and other.checks.has(failure) {
+            clashes.push(Clash {
+              load,
+              pass,
+              pass_step: run.first_step + passed,
+              failure_step: run.first_step + failed,
+            })
           }
         }
       }
-
-      load += 1
     }
   }
 
   clashes
 }
 
-// The logbook without the passes that clash. Records with any of those are refused.
-fn steps_of(lines: Logbook) -> List<Step> {
-  var steps = all_steps_of(lines)
-  for clash in clashes_in(steps) {
-    steps[clash.pass_step].checks.retain(check => check != clash.pass)
-  }
-
-  steps
-}
-
-fn Clash.message(self, steps: [Step]) -> Text {
-  failed = clock(steps[@failure_step].at)
-  passed = clock(steps[@pass_step].at)
+fn Clash.message(self, history: History) -> Text {
+  failed = clock(history.time_of(@failure_step))
+  passed = clock(history.time_of(@pass_step))
   "load L{@load}: one {@pass.kind.name} test failed at {failed}, and another passed at {passed}: give tests from one load the same time"
 }
 
 // The load that a used pack is listed in, if it's another that ran between the use's own and the
-// use.
-fn Usage.rival_load(self, steps: [Step]) -> Int? {
-  var first_steps = List<Int>(), last_steps = List<Int>(), load_of_pack = List<Int>()
-  for index, step in steps {
-    for batch in step.batches {
-      load_of_pack.grow_by(batch.items.size, first_steps.size)
-      first_steps.push(index)
-      last_steps.push(index + batch.lasts)
-    }
-  }
-
-  listed = try load_of_pack.get(@pack)
-  ran_between = first_steps[listed] >= first_steps[@load] and last_steps[listed] <= @step
-  if listed != @load and ran_between { listed } else { none }
+// use. That contradicts the use.
+fn rival_load(usage: Usage, runs: [Run]) -> Int? {
+  listed = try load_of_pack(usage.pack, runs)
+  ran_between =
+    runs[listed].first_step >= runs[usage.load].first_step and runs[listed].last_step <= usage.step
+  if listed != usage.load and ran_between { listed } else { none }
 }
 
-// The uses that can be true. Records with any other are refused.
-fn usages_in(steps: [Step], policy: Policy) -> List<Usage> {
-  all_usages_in(steps, policy).filter(usage => usage.rival_load(steps) is none)
+fn load_of_pack(pack: Int, runs: [Run]) -> Int? {
+  var packs_so_far = 0
+  for load, run in runs {
+    packs_so_far += run.batch.items.size
+    if pack < packs_so_far { return load }
+  }
+
+  none
+}
+
+fn without_clashing_passes(take history: History) -> History {
+  for clash in clashes_in(history) {
+    history.steps[clash.pass_step].checks.retain(check => check != clash.pass)
+  }
+
+  history
+}
+
+fn without_contradicted_uses(history: History) -> History {
+  History {
+    ..history,
+    usages: history.usages.filter(usage => rival_load(usage, history.runs) is none),
+  }
 }
 
 fn clock(at: Moment) -> Text { time.format(at + 9h).first_bytes(16).replace("T", " ") }
@@ -235,10 +264,8 @@ data Standing {
 
 // What the reader knows so far about one load.
 data Shelved {
-  batch: Batch,
+  run: Run,
   started: Moment,
-  first_step: Int,
-  last_step: Int,
   age_in_days: Int = 0,
   failures: List<Text> = [],
   unread: List<Text> = [],
@@ -253,7 +280,7 @@ data Doubt { failure: Check, at: Moment, since: Moment?, until: Moment? = none }
 data Culture { title: Text, due: Text, days_left: Int }
 
 data Reader {
-  policy: Policy,
+  history: History,
   standings: Map<(Sterilizer, Kind), Standing> = Map(),
   shelf: List<Shelved> = [],
   doubts: List<Doubt> = [],
@@ -270,8 +297,8 @@ fn Reader.read_step(edit self, index: Int, step: Step) {
     @incubator.retain(culture => culture.days_left > 0)
   }
 
-  for batch in step.batches {
-    @start(Shelved { batch, started: step.at, first_step: index, last_step: index + batch.lasts })
+  for run in @history.runs.filter(run => run.first_step == index) {
+    @start(Shelved { run, started: step.at })
   }
 
   doubts =
@@ -296,13 +323,15 @@ fn Reader.standing(edit self, machine: Sterilizer, kind: Kind) -> edit Standing 
 fn Reader.running(self, machine: Sterilizer, index: Int) -> List<Int> {
   List
     .filled_by(@shelf.size, load => Int(load))
-    .filter(load => @shelf[load].batch.machine == machine and @shelf[load].last_step >= index)
+    .filter(
+      load => @shelf[load].run.batch.machine == machine and @shelf[load].run.last_step >= index
+    )
 }
 
 fn Reader.start(edit self, take load: Shelved) {
   number = @shelf.size
   for kind in Kind.all {
-    edit standing = @standing(load.batch.machine, kind)
+    edit standing = @standing(load.run.batch.machine, kind)
     standing.loads.push(number)
     load.failures += standing.failures
     load.unread += standing.unread
@@ -321,7 +350,7 @@ fn Reader.recall(edit self, failure: Check, at: Moment) -> Doubt {
 fn Reader.stop(edit self, unread: Check, at: Moment) {
   standing = copy @standing(unread.machine, unread.kind)
   for load in standing.loads { @shelf[load].unread.push(unread.title(at)) }
-  if @policy.waits[Int(unread.machine)][Int(unread.kind)] is some(days) {
+  if @history.policy.waits[Int(unread.machine)][Int(unread.kind)] is some(days) {
     due = clock(at + 24h * (days - 1)).first_bytes(10)
     @incubator.push(Culture { title: unread.title(at), due, days_left: days })
   }
@@ -381,24 +410,27 @@ fn Batch.hopeless_readings(self, item: Item) -> List<Text> {
 fn Shelved.faults(self, item: Item) -> List<Text> {
   var faults = @failures.map(title => "held by the failed {title}")
   if item.flaw == :wet { faults.push("the wrapping is wet") }
-  failed_strips = @batch.strips_showing(:failed)
+  failed_strips = @run.batch.strips_showing(:failed)
   faults += failed_strips.map(kind => "the load's {kind} strip failed")
   if item.flaw == :failed_strip and not failed_strips.has("type 5") {
     faults.push("the type 5 strip failed")
   }
 
   if item.has_handpiece() {
-    if @batch.flaw == :wrong_cycle { faults.push("cycle N134 isn't accepted for handpiece") }
-    if @batch.flaw == :short_hold and @batch.lasts > 0 {
+    if @run.batch.flaw == :wrong_cycle { faults.push("cycle N134 isn't accepted for handpiece") }
+    if @run.batch.flaw == :short_hold and @run.batch.lasts > 0 {
       faults.push("the holding time was 20 s, but handpiece needs at least 21 s")
     }
   }
 
-  if item.flaw != :no_contents { faults += @batch.hopeless_readings(item) }
+  if item.flaw != :no_contents { faults += @run.batch.hopeless_readings(item) }
 
   // A pack whose wrapping isn't recorded has no shelf life to outlast.
   if item.flaw != :no_wrapping {
-    if @batch.flaw == :wrong_cycle { faults.push("cycle N134 isn't accepted for wrapping pouch") }
+    if @run.batch.flaw == :wrong_cycle {
+      faults.push("cycle N134 isn't accepted for wrapping pouch")
+    }
+
     if @age_in_days >= 14 {
       faults.push("expired: sterilized at {clock(@started)}, and keeps for 14 days")
     }
@@ -407,27 +439,30 @@ fn Shelved.faults(self, item: Item) -> List<Text> {
   faults
 }
 
-fn Shelved.gaps(self, item: Item, steps: [Step], policy: Policy) -> List<Text> {
+fn Shelved.gaps(self, item: Item, history: History) -> List<Text> {
   var gaps = @unread.map(title => "no result yet for the {title}")
   gaps += @untested.map(kind => "no passing {kind.name} test covers the load")
-  gaps += @batch.strips_showing(:pending).map(kind => "no result yet for the load's {kind} strip")
+  gaps += @run.batch.strips_showing(:pending)
+    .map(kind => "no result yet for the load's {kind} strip")
   for kind in Kind.all {
-    if item.has_handpiece() and policy.load_tests.has(kind) and not @passed_inside.has(kind) {
+    if item.has_handpiece()
+        and history.policy.load_tests.has(kind)
+        and not @passed_inside.has(kind) {
       gaps.push("no passing {kind.name} test ran in the load")
     }
   }
 
-  if @last_step >= steps.size {
-    gaps.push("the load doesn't finish until {clock(time_of(@last_step, steps))}")
+  if @run.last_step >= history.steps.size {
+    gaps.push("the load doesn't finish until {clock(history.time_of(@run.last_step))}")
   }
 
-  if item.has_handpiece() and @batch.flaw == :no_pressure {
+  if item.has_handpiece() and @run.batch.flaw == :no_pressure {
     gaps.push("the load has no reading of its lowest pressure")
   }
 
-  if @batch.flaw == :no_times and @batch.lasts > 0 and item.flaw != :no_contents {
+  if @run.batch.flaw == :no_times and @run.batch.lasts > 0 and item.flaw != :no_contents {
     gaps.push("the load has no reading of its holding time")
-    if item.has_handpiece() and @batch.flaw != :wrong_cycle {
+    if item.has_handpiece() and @run.batch.flaw != :wrong_cycle {
       gaps.push("the load has no reading of its drying time")
     }
   }
@@ -437,10 +472,12 @@ fn Shelved.gaps(self, item: Item, steps: [Step], policy: Policy) -> List<Text> {
     :unlisted_instrument => gaps.push("laser or its category isn't in the tables")
     :no_wrapping => gaps.push("no wrapping is recorded")
     :unchecked => gaps.push("the wrapping hasn't been checked")
-    :unread_strip => if not @batch.lists(4) { gaps.push("no result yet for the type 4 strip") }
+    :unread_strip => if not @run.batch.lists(4) { gaps.push("no result yet for the type 4 strip") }
     :no_strips => {
-      if not @batch.lists(4) { gaps.push("no type 4 strip is recorded") }
-      if item.has_handpiece() and not @batch.lists(5) { gaps.push("no type 5 strip is recorded") }
+      if not @run.batch.lists(4) { gaps.push("no type 4 strip is recorded") }
+      if item.has_handpiece() and not @run.batch.lists(5) {
+        gaps.push("no type 5 strip is recorded")
+      }
     }
     :wet | :failed_strip => {}
   }
@@ -453,9 +490,9 @@ data Entry { title: Text, details: List<Text> }
 data Verdict { item: Item, status: Status, entry: Entry }
 
 // At the end, nothing waits for the tests that are still in the incubator.
-fn read_logbook(steps: [Step], policy: Policy) -> Reader {
-  var reader = Reader { policy }
-  for index, step in steps { reader.read_step(index, step) }
+fn read_logbook(history: History) -> Reader {
+  var reader = Reader { history }
+  for index, step in history.steps { reader.read_step(index, step) }
   for edit load in reader.shelf {
     load.unread.retain(title => not reader.incubator.any(culture => culture.title == title))
   }
@@ -464,15 +501,16 @@ fn read_logbook(steps: [Step], policy: Policy) -> Reader {
 }
 
 // The packs are numbered in order.
-fn Reader.verdicts(self, steps: [Step]) -> List<Verdict> {
-  usages = usages_in(steps, @policy)
+fn Reader.verdicts(self) -> List<Verdict> {
   var verdicts = List<Verdict>()
   for load in @shelf {
-    for item in load.batch.items {
-      spent = usages.filter(usage => usage.pack == verdicts.size and usage.step >= load.first_step)
+    for item in load.run.batch.items {
+      spent = @history.usages.filter(
+        usage => usage.pack == verdicts.size and usage.step >= load.run.first_step
+      )
       faults =
         load.faults(item) + spent.map(usage => "used on visit V{usage.visit} at {clock(usage.at)}")
-      details = (faults + load.gaps(item, steps, @policy)).sorted()
+      details = (faults + load.gaps(item, @history)).sorted()
       status: Status = if not faults.is_empty() {
         :reprocess
       } else if details.is_empty() {
@@ -522,9 +560,9 @@ fn Culture.entry(self) -> Entry {
   Entry { title: @title, details: ["result due by the end of {@due}"] }
 }
 
-fn Reader.follow_ups(self, steps: [Step]) -> List<Entry> {
+fn Reader.follow_ups(self) -> List<Entry> {
   var entries = List<Entry>()
-  for usage in usages_in(steps, @policy) {
+  for usage in @history.usages {
     if @shelf[usage.load].failures.is_empty() { continue }
     title = "V{usage.visit}"
     row = entries.find_where(entry => entry.title == title) else entries.size
@@ -607,14 +645,15 @@ fn Usage.record(self) -> Use {
   Use { visit: VisitId("V{@visit}"), pack: PackId("{@pack}"), load: LoadId("L{@load}"), at: @at }
 }
 
-fn write_records(steps: [Step], policy: Policy, needs: Needs, seed: u64) -> Text {
+fn write_records(history: History, needs: Needs, seed: u64) -> Text {
   var clinic = Records { tables: Tables { ..quick_tables(), machines: Map() } }
-  clinic.tables.categories["hollow"].load_tests = policy.load_tests.map(kind => TestKind(kind.name))
+  clinic.tables.categories["hollow"].load_tests =
+    history.policy.load_tests.map(kind => TestKind(kind.name))
   for machine in Sterilizer.all {
     var entry = Machine { tests: Map.of_pairs([("helix", 1), ("spore", 3)]) }
     for kind in Kind.all {
       entry.incubation_days[TestKind(kind.name)] =
-        policy.waits[Int(machine)][Int(kind)] else continue
+        history.policy.waits[Int(machine)][Int(kind)] else continue
     }
 
     clinic.tables.machines[MachineId(machine.name)] = entry
@@ -630,19 +669,21 @@ fn write_records(steps: [Step], policy: Policy, needs: Needs, seed: u64) -> Text
     clinic.kits[KitId(treatment.name)] = kit
   }
 
-  for index, step in steps {
+  for step in history.steps {
     for check in step.checks { clinic.machine_tests.push(check.record(step.at)) }
-    for batch in step.batches {
-      load = LoadId("L{clinic.loads.size}")
-      clinic.loads[load] = batch.record(step.at, time_of(index + batch.lasts, steps))
-      for item in batch.items {
-        id = PackId("{clinic.packs.size}")
-        clinic.packs[id] = item.record(load)
-      }
+  }
+
+  for number, run in history.runs {
+    load = LoadId("L{number}")
+    clinic.loads[load] =
+      run.batch.record(history.time_of(run.first_step), history.time_of(run.last_step))
+    for item in run.batch.items {
+      id = PackId("{clinic.packs.size}")
+      clinic.packs[id] = item.record(load)
     }
   }
 
-  clinic.uses = usages_in(steps, policy).map(usage => usage.record())
+  clinic.uses = history.usages.map(usage => usage.record())
   shuffle(edit clinic.machine_tests, seed)
   json.encode(clinic)
 }
@@ -658,9 +699,13 @@ fn shuffle(edit tests: List<MachineTest>, seed: u64) {
   }
 }
 
-fn print_report(steps: [Step], policy: Policy, needs: Needs, seed: u64) -> Text {
-  clinic = records.from_json(write_records(steps, policy, needs, seed))
-  report.render(release.assess(clinic, steps[steps.size - 1].at))
+// The logbook without all that would have its records refused.
+fn accepted_history_of(lines: Logbook, policy: Policy) -> History {
+  without_contradicted_uses(without_clashing_passes(history_of(lines, policy)))
+}
+
+fn print_report(history: History, needs: Needs, seed: u64) -> Text {
+  report_on(records.from_json(write_records(history, needs, seed)), history.report_time())
 }
 
 fn entries_under(heading: Str, printed: Str) -> List<Entry> {
@@ -699,9 +744,9 @@ test "the report lists each pack once, with the status and reasons that the logb
   needs: Needs,
   seed: u64,
 ) {
-  steps = steps_of(lines)
-  verdicts = read_logbook(steps, policy).verdicts(steps)
-  printed = print_report(steps, policy, needs, seed)
+  history = accepted_history_of(lines, policy)
+  verdicts = read_logbook(history).verdicts()
+  printed = print_report(history, needs, seed)
   expect entries_under("Released", printed) == entries_with(:released, verdicts)
   expect entries_under("Waiting", printed) == entries_with(:waiting, verdicts)
   expect entries_under("Due for reprocessing", printed) == entries_with(:reprocess, verdicts)
@@ -713,9 +758,9 @@ test "the report lists the kits that the logbook leaves incomplete" (
   needs: Needs,
   seed: u64,
 ) {
-  steps = steps_of(lines)
-  verdicts = read_logbook(steps, policy).verdicts(steps)
-  expect entries_under("Incomplete kits", print_report(steps, policy, needs, seed))
+  history = accepted_history_of(lines, policy)
+  verdicts = read_logbook(history).verdicts()
+  expect entries_under("Incomplete kits", print_report(history, needs, seed))
     == Treatment.all.filter_map(kit => incomplete_kit(kit, needs, verdicts))
 }
 
@@ -725,9 +770,9 @@ test "the report lists each failed test, with the passes on either side of it" (
   needs: Needs,
   seed: u64,
 ) {
-  steps = steps_of(lines)
-  listed = entries_under("Failed machine tests", print_report(steps, policy, needs, seed))
-  expected = read_logbook(steps, policy).doubts.map(doubt => doubt.entry())
+  history = accepted_history_of(lines, policy)
+  listed = entries_under("Failed machine tests", print_report(history, needs, seed))
+  expected = read_logbook(history).doubts.map(doubt => doubt.entry())
   expect listed.sorted_by(entry => entry.title[..]) == expected.sorted_by(entry => entry.title[..])
 }
 
@@ -737,9 +782,9 @@ test "the report lists the tests that are still in the incubator" (
   needs: Needs,
   seed: u64,
 ) {
-  steps = steps_of(lines)
-  listed = entries_if_any("Incubating machine tests", print_report(steps, policy, needs, seed))
-  expected = read_logbook(steps, policy).incubator.map(culture => culture.entry())
+  history = accepted_history_of(lines, policy)
+  listed = entries_if_any("Incubating machine tests", print_report(history, needs, seed))
+  expected = read_logbook(history).incubator.map(culture => culture.entry())
   expect listed.sorted_by(entry => entry.title[..]) == expected.sorted_by(entry => entry.title[..])
 }
 
@@ -749,9 +794,9 @@ test "the report lists the visits that used a pack from a recalled load" (
   needs: Needs,
   seed: u64,
 ) {
-  steps = steps_of(lines)
-  expect entries_if_any("Visits to follow up", print_report(steps, policy, needs, seed))
-    == read_logbook(steps, policy).follow_ups(steps)
+  history = accepted_history_of(lines, policy)
+  expect entries_if_any("Visits to follow up", print_report(history, needs, seed))
+    == read_logbook(history).follow_ups()
 }
 
 test "a use is refused if the logbook has its pack in a load that ran in between" (
@@ -760,18 +805,14 @@ test "a use is refused if the logbook has its pack in a load that ran in between
   needs: Needs,
   seed: u64,
 ) {
-  steps = steps_of(lines)
-  var clinic = records.from_json(write_records(steps, policy, needs, seed))
-  for usage in all_usages_in(steps, Policy { ..policy, records_uses: true }) {
-    rival = usage.rival_load(steps) else continue
+  history = accepted_history_of(lines, policy)
+  var clinic = records.from_json(write_records(history, needs, seed))
+  for usage in history_of(lines, Policy { ..policy, records_uses: true }).usages {
+    rival = rival_load(usage, history.runs) else continue
     clinic.uses.push(usage.record())
-    _ = release.assess(clinic, steps[steps.size - 1].at) catch e {
-      expect e == :bad_use(usage.record(), :pack_in_later_load(LoadId("L{rival}")))
-      _ = clinic.uses.pop()
-      continue
-    }
-
-    panic("that use was accepted")
+    expect bad_record_in(clinic, history.report_time())
+      == BadRecord.bad_use(usage.record(), :pack_in_later_load(LoadId("L{rival}")))
+    _ = clinic.uses.pop()
   }
 }
 
@@ -781,13 +822,11 @@ test "the records are refused just if a pass clashes with a failure in one load"
   needs: Needs,
   seed: u64,
 ) {
-  steps = all_steps_of(lines)
-  messages = clashes_in(steps).map(clash => clash.message(steps))
-  clinic = records.from_json(write_records(steps, policy, needs, seed))
-  _ = release.assess(clinic, steps[steps.size - 1].at) catch e {
-    expect messages.has(report.describe_bad_record(e))
-    return
+  history = without_contradicted_uses(history_of(lines, policy))
+  messages = clashes_in(history).map(clash => clash.message(history))
+  clinic = records.from_json(write_records(history, needs, seed))
+  match refusal_of(clinic, history.report_time()) {
+    some(message) => expect messages.has(message)
+    none => expect messages == []
   }
-
-  expect messages == []
 }
