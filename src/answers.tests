@@ -31,3 +31,9 @@ pub fn json_error_in(source: Str) -> json.Error? {
   _ = records.from_json(source) catch e { return e }
   none
 }
+
+// What follows the seconds in the time that a message suggests.
+pub fn suggested_offset(message: Str) -> Text {
+  suggestion = message.cut_text("such as ").1 else panic("no time is suggested")
+  suggestion.words().list()[0]["2027-01-08T08:30:00".size..]
+}

@@ -1,5 +1,6 @@
+import ./answers { report_on }
 import ./findings { Status }
-import ./samples { clinic_tables, good_readings, load_at }
+import ./samples { clinic_tables, example, good_readings, january, load_at }
 
 fn check_with(contents: [InstrumentName], readings: Readings) -> Findings {
   check_cycle(contents, Load { ..load_at("05 09:00"), readings }, clinic_tables())
@@ -105,4 +106,52 @@ test "a cold load with both temperatures has just one reason" {
     lowest_celsius: 99,
     highest_celsius: 100,
   }) == missed(:lowest_temperature, 99, "mirror", 132)
+}
+
+test "a load that was too cold or too hot is reprocessed, with a temperature missing" {
+  (readings, reason) = each(
+    (
+      Readings { highest_celsius: 100, hold_seconds: 200 },
+      "the highest temperature was 100 °C, but mirror needs at least 134 °C",
+    ),
+    (
+      Readings { lowest_celsius: 160, hold_seconds: 200 },
+      "the lowest temperature was 160 °C, but mirror allows at most 137 °C",
+    ),
+  )
+  var clinic = example()
+  clinic.loads["A-41"].readings = readings
+  expect report_on(clinic).contains("Due for reprocessing (4)\n  P-101\n    - {reason}\n  P-102\n")
+}
+
+// The example's report if load A-41, which starts at 12:30, has no holding or drying time on
+// record.
+fn report_without_times(finished: Str) -> Text {
+  var clinic = example()
+  load = copy clinic.loads["A-41"]
+  readings = Readings { ..load.readings, hold_seconds: none, drying_seconds: none }
+  clinic.loads["A-41"] = Load { ..load, finished: january(finished), readings }
+  report_on(clinic)
+}
+
+test "a load that was too short is reprocessed, with its holding and drying times missing" {
+  expect report_without_times(finished: "07 12:31").contains("""
+    Due for reprocessing (4)
+      P-101
+        - the load lasted 60 s, but mirror needs a holding time of at least 180 s
+      P-102
+        - the load lasted 60 s, but handpiece needs a holding time of at least 210 s
+        - the load lasted 60 s, but handpiece needs a drying time of at least 600 s
+      P-103
+    """)
+}
+
+test "readings that are left out take no time, so even an instant load isn't refused" {
+  expect report_without_times(finished: "07 12:30").contains("""
+    Due for reprocessing (4)
+      P-101
+        - the load lasted 0 s, but mirror needs a holding time of at least 180 s
+      P-102
+
+    """)
 }

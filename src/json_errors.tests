@@ -1,6 +1,6 @@
-import ./answers { json_error_in }
+import ./answers { json_error_in, suggested_offset }
 import ./records { PackId }
-import ./samples { morning }
+import ./samples { morning, spores }
 
 test "a mistake is named in each part of the records that has names" {
   (original, edited, expected) = each(
@@ -9,6 +9,11 @@ test "a mistake is named in each part of the records that has names" {
     ("124", "null", `"tables.categories.solid.cycles.B121.max_celsius, line 17": is null`),
     (": 30 ", ": 0 ", `"tables.wrappings.pouch.shelf_days, line 31": must be at least 1`),
     ("1200", "1e99", `"loads.B-17.readings.hold_seconds, line 52": is out of range`),
+    (
+      `"finished": "2027-01-07T13:15`,
+      `"finished": "2027-01-07T12:15`,
+      `"loads.A-41, line 48": can't finish before it starts`,
+    ),
     (`"pending"`, "null", `"packs.P-103.strips[0].outcome, line 72": is null`),
     (`"forceps": 2`, `"forceps": 0`, `"packs.P-104.contents.forceps, line 75": must be at least 1`),
     (`"kit"`, `"kitt"`, `"packs.P-101": line 57: kitt isn't allowed here. Did you mean kit?`),
@@ -57,4 +62,13 @@ test "any id and any name are given whole, as they were typed" (first: Pieces, s
   error = json_error_in(source) else panic("those records were accepted")
   expect error.logged_path()
     == if is_allowed { "packs.{id}.contents.{name}, line 75" } else { "packs.{id}, line 74" }
+}
+
+test "whichever time in the records lacks its offset, the suggested one restores it" {
+  pieces = spores.split_text("+09:00").list()
+  cut = each(1..pieces.size)
+  before = pieces[..cut].join("+09:00")
+  after = pieces[cut..].join("+09:00")
+  error = json_error_in(before + after) else panic("those records were accepted")
+  expect before + suggested_offset("{error}") + after == spores
 }

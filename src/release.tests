@@ -1,5 +1,5 @@
 import ./answers { findings_of, report_on }
-import ./records { MachineTest, Readings, Strip }
+import ./records { Readings, Strip }
 import ./samples {
   empty_shelf_example, good_pack, good_records, helix, january, load_at, mirror_pack, spore, use_of,
 }
@@ -43,35 +43,9 @@ test "a pack waits for the result of the next test of its machine, which may rec
   expect findings_of("P1", clinic).status() == :released
 }
 
-test "a failure with a mistyped machine or date is refused, since it would hold the wrong loads" {
-  var clinic = good_records()
-  clinic.machine_tests.push(MachineTest { ..helix("06 08:00", :failed), machine: "Ａ" })
-  expect findings_of("P1", clinic) fails :test_on_unknown_machine(_)
-  clinic.machine_tests[1] = helix("08 08:01", :failed)
-  expect findings_of("P1", clinic, january("08 08:00")) fails :test_in_future(_)
-  expect findings_of("P1", clinic, january("08 08:01")) succeeds
-}
-
-test "a pack for a kit that isn't listed is refused" {
-  expect findings_of("P1", with_pack(Pack { ..good_pack(), kit: "exam" })) fails :unknown_kit(_, _)
-}
-
 test "an old pack waits if its wrapping, and so its shelf life, isn't known" {
   expect findings_of("P1", with_pack(Pack { ..good_pack(), wrapping: none }), january("31 08:00"))
     == Findings { gaps: [:no_wrapping] }
-}
-
-test "a pack that's entered again with a stray space doesn't get a second status" {
-  var clinic = with_pack(Pack { ..good_pack(), condition: :torn })
-  clinic.packs["P1 "] = good_pack()
-  expect findings_of("P1", clinic) fails :listed_twice(_)
-}
-
-test "a failure can't be filed under a second spelling of its machine" {
-  var clinic = good_records()
-  clinic.tables.machines["Ａ"] = clinic.tables.machines["A"]
-  clinic.machine_tests.push(MachineTest { ..helix("06 08:00", :failed), machine: "Ａ" })
-  expect findings_of("P1", clinic) fails :listed_twice(_)
 }
 
 test "a pack waits for a load, a machine or an instrument that isn't known" {

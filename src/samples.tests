@@ -7,6 +7,8 @@ import ./tables { Category, CycleLimits, Instrument, Machine, Tables, Wrapping }
 
 pub const morning: Str = embed "../examples/morning.json"
 pub const morning_report: Str = embed "../examples/morning.txt"
+pub const spores: Str = embed "../examples/spores.json"
+pub const spores_report: Str = embed "../examples/spores.txt"
 
 // A time in Tokyo in January 2027, such as "08 09:00".
 pub fn january(day_and_time: Str) -> Moment {

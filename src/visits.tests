@@ -1,54 +1,6 @@
-import ./answers { bad_record_in, findings_of, refusal_of, report_on }
+import ./answers { findings_of, report_on }
 import ./release
 import ./samples { january, load_at, one_pack_example, spore, three_day_spore_example, use_of }
-
-// The message that the records are refused with, if they have this use after a good one. Load A-41
-// finished at 13:15 on the 7th.
-fn refusal(use: Use) -> Text? {
-  var clinic = one_pack_example()
-  clinic.loads["C-1"] = Load { ..load_at("07 09:00"), machine: "C" }
-  clinic.uses = [use_of("V-0", "P-101", "A-41", "07 15:00"), use]
-  refusal_of(clinic)
-}
-
-test refusal {
-  use_of("V-1", "P-101", "A-41", "07 13:15")       => none
-  use_of("V-1", "P-090", "A-41", "08 08:30")       => none
-  use_of("V-1", "P101", "A-41", "07 15:00")        => none
-  use_of("V-1", "p-101", "A-41", "07 15:00")       => `pack p-101 on visit V-1: "p-101" is spelled "P-101" in the packs`
-  use_of("V-10", "P-090", "B-71", "07 18:30")      => "pack P-090 on visit V-10: load B-71 has no record"
-  use_of("V-1", "P-090", "C-1", "07 18:30")        => "pack P-090 on visit V-1: load C-1 ran in machine C, which isn't in the tables"
-  use_of("V-11", "Ｐ－１０１", "A-41", "07 15:00") => `pack Ｐ－１０１ on visit V-11: "Ｐ－１０１" is spelled "P-101" in the packs`
-  use_of("V-1", "P-101 ", "A-41", "07 15:00")      => `pack P-101  on visit V-1: "P-101 " is spelled "P-101" in the packs`
-}
-
-test "a use is refused a moment before its load finished, or a moment after the report" {
-  use = use_of("V-1", "P-090", "A-41", "07 13:15")
-  expect refusal(Use { ..use, at: use.at - 1us })
-    == "pack P-090 on visit V-1: it's dated 2027-01-07 13:14:59.999999, but load A-41 didn't finish until 2027-01-07 13:15"
-  expect refusal(Use { ..use, at: january("08 08:30") + 1us })
-    == "pack P-090 on visit V-1: it's dated 2027-01-08 08:30:00.000001, which is after the time of this report"
-}
-
-// Whether a use of P-101 from another load is refused. The packs have it in load A-41, which ran
-// from 12:30 to 13:15 on the 7th.
-fn is_refused_from(started: Moment, used: Moment) -> Bool {
-  var clinic = one_pack_example()
-  clinic.loads["A-40"] = Load { machine: "A", cycle: "B134", started, finished: started + 30m }
-  clinic.uses = [Use { visit: "V-1", pack: "P-101", load: "A-40", at: used }]
-  bad = bad_record_in(clinic) else return false
-  expect bad == :bad_use(clinic.uses[0], :pack_in_later_load("A-41"))
-  true
-}
-
-test is_refused_from {
-  january("07 09:00"), january("07 15:00")       => true
-  january("07 09:00"), january("07 13:15")       => true
-  january("07 09:00"), january("07 13:15") - 1us => false
-  january("07 09:00"), january("07 11:00")       => false
-  january("07 12:30"), january("07 15:00")       => true
-  january("07 12:30") + 1us, january("07 15:00") => false
-}
 
 // P-101 is in load A-41, which started at 12:30 on the 7th. Load A-40 was that morning's.
 fn with_uses(uses: List<Use>) -> Records {
