@@ -1,27 +1,47 @@
 import ./answers { json_error_in, suggested_offset }
 import ./records { PackId }
-import ./samples { morning, spores }
+import ./samples { edit_example, morning, spores }
 
 test "a mistake is named in each part of the records that has names" {
   (original, edited, expected) = each(
     (`"spore": 7`, `"spore": 0`, `"tables.machines.A.tests.spore, line 4": must be at least 1`),
     (`"category": "hollow"`, "", `"tables.instruments.handpiece.category, line 11": is needed`),
-    ("124", "null", `"tables.categories.solid.cycles.B121.max_celsius, line 17": is null`),
-    (": 30 ", ": 0 ", `"tables.wrappings.pouch.shelf_days, line 31": must be at least 1`),
-    ("1200", "1e99", `"loads.B-17.readings.hold_seconds, line 52": is out of range`),
+    (
+      `"max_celsius": 124`,
+      `"max_celsius": null`,
+      `"tables.categories.solid.cycles.B121.max_celsius, line 17": is null`,
+    ),
+    (
+      `"shelf_days": 30`,
+      `"shelf_days": 0`,
+      `"tables.wrappings.pouch.shelf_days, line 31": must be at least 1`,
+    ),
+    (
+      `"hold_seconds": 1200`,
+      `"hold_seconds": 1e99`,
+      `"loads.B-17.readings.hold_seconds, line 52": is out of range`,
+    ),
     (
       `"finished": "2027-01-07T13:15`,
       `"finished": "2027-01-07T12:15`,
       `"loads.A-41, line 48": can't finish before it starts`,
     ),
-    (`"pending"`, "null", `"packs.P-103.strips[0].outcome, line 72": is null`),
+    (
+      `"outcome": "pending"`,
+      `"outcome": null`,
+      `"packs.P-103.strips[0].outcome, line 72": is null`,
+    ),
     (`"forceps": 2`, `"forceps": 0`, `"packs.P-104.contents.forceps, line 75": must be at least 1`),
     (`"kit"`, `"kitt"`, `"packs.P-101": line 57: kitt isn't allowed here. Did you mean kit?`),
     (`"needs": { "mirror": 2 }`, "", `"kits.exam.needs, line 81": is needed`),
-    (`: "type 5"`, `: "\ud800"`, `"packs.P-102.strips[1].kind": has half of a surrogate pair`),
-    ("P-102", `P-102\ud800`, "\"packs.P-102\u{fffd}\": has half of a surrogate pair"),
+    (
+      `"kind": "type 5"`,
+      `"kind": "\ud800"`,
+      `"packs.P-102.strips[1].kind": has half of a surrogate pair`,
+    ),
+    (`"P-102": {`, `"P-102\ud800": {`, "\"packs.P-102\u{fffd}\": has half of a surrogate pair"),
   )
-  expect json_error_in(morning.replace(original, edited)).map(error => "{error}") == expected
+  expect json_error_in(edit_example(original, edited)).map(error => "{error}") == expected
 }
 
 // Few random characters mean something in JSON or in a path, so these are drawn as often.

@@ -2,7 +2,7 @@
 // codes. Each rule is tested beside its own module.
 import server/scenarios { CommandResult, run_command, start_command }
 import ./answers { suggested_offset }
-import ./samples { morning, morning_report, spores, spores_report }
+import ./samples { edit_example, morning, morning_report, spores, spores_report }
 
 const at_opening = "--at 2027-01-08T08:30:00+09:00"
 
@@ -35,9 +35,9 @@ test "with no time given, packs are judged by the clock" with scenarios {
 // Mistakes in the records
 
 test "a mistake in the JSON exits with 1, and is given with its place and any line" with scenarios {
-  too_exact = morning.replace(`"lowest_celsius": 134.4`, `"lowest_celsius": 133.999`)
-  no_outcome = morning.replace(`, "outcome": "failed"`, "")
-  repeated = morning.replace(`"P-104": {`, `"P-101": {`)
+  too_exact = edit_example(`"lowest_celsius": 134.4`, `"lowest_celsius": 133.999`)
+  no_outcome = edit_example(`, "outcome": "failed"`, "")
+  repeated = edit_example(`"P-104": {`, `"P-101": {`)
   with_tool(() => {
     expect run_command(at_opening, input: too_exact) == refused(
       1,
@@ -54,14 +54,14 @@ test "a mistake in the JSON exits with 1, and is given with its place and any li
 
 test "records that are refused exit with 1, and nothing is released" with scenarios {
   with_tool(() => {
-    expect run_command(at_opening, input: morning.replace(`"kit": "exam"`, `"kit": "exams"`))
+    expect run_command(at_opening, input: edit_example(`"kit": "exam"`, `"kit": "exams"`))
       == refused(1, "pack P-101: kit exams isn't listed")
   })
 }
 
 // The example, with other ids for its first and last packs. They're written into the JSON as given.
 fn with_pack_ids(first: Str, last: Str) -> Text {
-  morning.replace(`"P-101": {`, "\"{first}\": \{").replace(`"P-104": {`, "\"{last}\": \{")
+  edit_example(`"P-101": {`, "\"{first}\": \{").replace(`"P-104": {`, "\"{last}\": \{")
 }
 
 test "two spellings of an id are printed as they were typed" with scenarios {

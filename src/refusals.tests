@@ -4,7 +4,7 @@ import time
 import ./answers { bad_record_in, refusal_of, report_on }
 import ./records { Outcome, Readings }
 import ./samples {
-  example, good_pack, good_records, helix, january, load_at, morning, morning_report,
+  edit_example, example, good_pack, good_records, helix, january, load_at, morning, morning_report,
   one_pack_example, spore, spores, use_of,
 }
 import ./tables { Amount, Category }
@@ -171,7 +171,7 @@ test "a limit of zero or less is refused for a cycle that a load ran" {
 }
 
 test "a negative max_celsius is named, and isn't just taken to be below the minimum" {
-  clinic = records.from_json(morning.replace(`"max_celsius": 124`, `"max_celsius": -124`))
+  clinic = records.from_json(edit_example(`"max_celsius": 124`, `"max_celsius": -124`))
   expect refusal_of(clinic) == "category solid, cycle B121: max_celsius must be above zero"
 }
 

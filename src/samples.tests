@@ -103,6 +103,13 @@ pub fn good_records() -> Records {
   }
 }
 
+// The text of examples/morning.json, with each `original` replaced. It has to be there, so that a
+// change to the example can't leave a test with nothing to try.
+pub fn edit_example(original: Str, edited: Str) -> Text {
+  expect morning.contains(original)
+  morning.replace(original, edited)
+}
+
 // examples/morning.json, as it's read.
 pub fn example() -> Records { records.from_json(morning) }
 

@@ -1,7 +1,7 @@
 import ./answers { report_on }
 import ./records { Load, Outcome, Records }
 import ./samples {
-  clinic_tables, empty_shelf_example, good_pack, load_at, mirror_pack, morning, use_of,
+  clinic_tables, edit_example, empty_shelf_example, good_pack, load_at, mirror_pack, use_of,
 }
 
 fn check_with(strips: [Strip], load_strips: [Strip] = []) -> Findings {
@@ -71,7 +71,7 @@ test "a kind that the load doesn't list is judged from the pack's own strips" {
 // The example without its kits, and with these strips in load A-41. P-101 has no strip of its own,
 // and P-103's is unread. Load A-42 ran next, and has P-105, which has no strip either.
 fn with_load_strips(listed: Str) -> Records {
-  source = morning.replace(`"A-41": {`, `"A-41": { "strips": [` + listed + "],")
+  source = edit_example(`"A-41": {`, `"A-41": { "strips": [` + listed + "],")
   var clinic = records.from_json(source)
   clinic.kits.clear()
   for _, edit pack in clinic.packs { pack.kit = none }
