@@ -8,7 +8,10 @@ pub type Measure = lowest_temperature | highest_temperature | holding_time | pre
 // A limit on one measure, and the instrument that sets it.
 pub data Demand { instrument: InstrumentName, limit: Amount }
 
-// A reading on the wrong side of a pack's strictest limit.
+// Shows that a load missed a pack's strictest limit on `measure`. In `Fault.limit_missed`,
+// `reading` is that measure's own. In `Fault.limit_out_of_reach` that one is missing, and `reading`
+// is the best that it could have been: the other temperature, or for a time, the length of the
+// whole load.
 pub data Miss { measure: Measure, reading: Amount, demand: Demand }
 
 // The tables allow this cycle for the instrument, and each of its limits has a reading that meets

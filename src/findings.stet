@@ -11,7 +11,7 @@ pub type Fault =
   | held(Hold)
   | cycle_unsuited(CycleName, InstrumentName)
   | limit_missed(Miss)
-  | limit_out_of_reach(Miss)  // The reading is missing, and this has the best that it could be.
+  | limit_out_of_reach(Miss)  // The reading is missing, but couldn't have met the limit.
   | strip_failed(StripKind)
   | load_strip_failed(StripKind)
   | wrapping_damaged(Condition)

@@ -131,7 +131,7 @@ fn describe_fault(fault: Fault) -> Text {
   match fault {
     :held(hold) => "held by the failed {describe_test(hold.cause)}"
     :cycle_unsuited(cycle, instrument) => "cycle {cycle} isn't accepted for {instrument}"
-    :limit_missed(miss) => describe_miss(miss)
+    :limit_missed(miss) => describe_miss(miss, shown_by: miss.measure)
     :limit_out_of_reach(miss) => describe_out_of_reach(miss)
     :strip_failed(kind) => "the {kind} strip failed"
     :load_strip_failed(kind) => "the load's {kind} strip failed"
@@ -167,23 +167,27 @@ fn describe_test(run: MachineTest) -> Text {
   "{run.kind} test of machine {run.machine} at {tokyo.format(run.at)}"
 }
 
-fn describe_miss(miss: Miss) -> Text {
-  reading = with_unit(miss.reading, miss.measure)
+// `shown_by` is the reading on record that shows the miss.
+fn describe_miss(miss: Miss, shown_by: Measure) -> Text {
+  reading = with_unit(miss.reading, shown_by)
   limit = with_unit(miss.demand.limit, miss.measure)
-  demands = if miss.reading < miss.demand.limit { "needs at least" } else { "allows at most" }
-  "the {label(miss.measure)} was {reading}, but {miss.demand.instrument} {demands} {limit}"
+  "the {label(shown_by)} was {reading}, but {miss.demand.instrument} {demands(miss.measure)} {limit}"
 }
 
 // Names what is on record, in place of the reading that's missing.
 fn describe_out_of_reach(miss: Miss) -> Text {
   match miss.measure {
-    :lowest_temperature => describe_miss(Miss { ..miss, measure: :highest_temperature })
-    :highest_temperature => describe_miss(Miss { ..miss, measure: :lowest_temperature })
-    else => {
-      needed = "a {label(miss.measure)} of at least {with_unit(miss.demand.limit, miss.measure)}"
-      "the load lasted {with_unit(miss.reading, miss.measure)}, but {miss.demand.instrument} needs {needed}"
-    }
+    :lowest_temperature => describe_miss(miss, shown_by: :highest_temperature)
+    :highest_temperature => describe_miss(miss, shown_by: :lowest_temperature)
+    :holding_time | :drying_time => describe_short_load(miss)
+    // `assess` never finds this, since nothing else bounds the pressure, but a caller can build it.
+    :pressure => describe_miss(miss, shown_by: :pressure)
   }
+}
+
+fn describe_short_load(miss: Miss) -> Text {
+  needed = "a {label(miss.measure)} of at least {with_unit(miss.demand.limit, miss.measure)}"
+  "the load lasted {with_unit(miss.reading, miss.measure)}, but {miss.demand.instrument} needs {needed}"
 }
 
 fn with_unit(amount: Amount, measure: Measure) -> Text {
@@ -196,6 +200,11 @@ table label(measure: Measure) -> Str {
   :holding_time        => "holding time"
   :pressure            => "lowest pressure"
   :drying_time         => "drying time"
+}
+
+table demands(measure: Measure) -> Str {
+  :lowest_temperature or :holding_time or :pressure or :drying_time => "needs at least"
+  :highest_temperature => "allows at most"
 }
 
 table unit(measure: Measure) -> Str {

@@ -40,6 +40,18 @@ test miss_wording {
   :drying_time, 0, 600             => "the drying time was 0 s, but mirror needs at least 600 s"
 }
 
+fn out_of_reach_wording(measure: Measure, best: Amount, limit: Amount) -> Text {
+  demand = Demand { instrument: "mirror", limit }
+  describe_fault(:limit_out_of_reach(Miss { measure, reading: best, demand }))
+}
+
+test out_of_reach_wording {
+  :lowest_temperature, 100, 134  => "the highest temperature was 100 °C, but mirror needs at least 134 °C"
+  :highest_temperature, 160, 137 => "the lowest temperature was 160 °C, but mirror allows at most 137 °C"
+  :holding_time, 60, 180         => "the load lasted 60 s, but mirror needs a holding time of at least 180 s"
+  :drying_time, 60, 600          => "the load lasted 60 s, but mirror needs a drying time of at least 600 s"
+}
+
 test describe_gap {
   :no_contents                               => "no contents are recorded"
   :no_load                                   => "no load is recorded"
