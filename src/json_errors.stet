@@ -1,16 +1,35 @@
 // Rewords std's messages about JSON for the staff, who have to find each mistake and mend it.
 import json
-import ./tokyo
 
-pub fn reword(take error: json.Error, source: [u8]) -> json.Error {
-  if "{error.reason}".starts_with("must be a date and time") { error.reason = tokyo.time_needed }
+// std's own message suggests a time that ends in Z, and copying that moves a time by nine hours.
+// The command gives this one for a bad `--at` too.
+//
+// It's a LogLine, as an error's `reason` is. A Text would be put in quotes on its way into one, and
+// `stet add` refuses a library with a Literal unless the caller trusts it.
+pub const time_needed: LogLine = "must be a date and time, such as 2026-01-02T03:04:05+09:00"
 
+// Has the error for a bad time suggest one in Tokyo. std gives that error the same `cause` as any
+// other bad value, so only its wording tells it apart. The tests will fail if std changes that.
+pub fn with_tokyo_time(take error: json.Error) -> json.Error {
+  if "{error.reason}".starts_with("must be a date and time") { error.reason = time_needed }
+  error
+}
+
+// Puts back the ids and names that std hides, to keep them out of a log.
+pub fn with_names(take error: json.Error, source: [u8]) -> json.Error {
   if error.logged_path().has('*') and error.offset is some(offset) {
     place = unmask(error.logged_path(), path_to(offset, source))
     return error.with_logged_path("{place}")
   }
 
   error
+}
+
+// The message as the command prints it. The error's own text would escape a quote or a backslash in
+// an id. The command escapes each control character but a tab, so that one is escaped here.
+pub fn describe(error: json.Error) -> Text {
+  place = error.logged_path().replace("\t", `\x09`)
+  if place.is_empty() { "{error}" } else { "\"{place}\": {error.reason}" }
 }
 
 // `masked` has * for each name, as in "packs.*.kit, line 57", or is one * for the whole path.

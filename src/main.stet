@@ -3,11 +3,10 @@
 // Reads a clinic's records from the file, or from standard input, and prints the morning report.
 import cli
 import io
-import json
 import system
 import time
 import /pack_release
-import ./tokyo
+import ./json_errors
 
 // Says which sterilized instrument packs may be used.
 data Options {
@@ -25,7 +24,7 @@ ReportTime is Shown {
 }
 
 ReportTime is FromText {
-  misfit = "{tokyo.time_needed}"
+  misfit = "{json_errors.time_needed}"
 
   fn read(text: Str) -> ReportTime? {
     ReportTime { timestamp: time.Timestamp.parse(text) catch _ { return none } }
@@ -37,19 +36,16 @@ fn report_error(exit_code: u8, message: Str) -> u8 {
   io.report(exit_code, "pack-release: {system.unquoted_line(message)}")
 }
 
-// The error's own text would escape a quote or a backslash in an id.
-fn describe_json_error(error: json.Error) -> Text {
-  place = error.logged_path().replace("\t", `\x09`)  // `unquoted_line` lets a tab through.
-  if place.is_empty() { "{error}" } else { "\"{place}\": {error.reason}" }
-}
-
 fn main() -> u8 {
   options = cli.read<Options>("pack-release") catch e { return cli.report(e) }
   source = io.reader_or_stdin(options.file?.path()).read_all() catch e {
     return report_error(2, "{e}")
   }
 
-  clinic = pack_release.from_json(source) catch e { return report_error(1, describe_json_error(e)) }
+  clinic = pack_release.from_json(source) catch e {
+    return report_error(1, json_errors.describe(e))
+  }
+
   now = options.at?.timestamp.moment() else Clock.now()
   assessment = pack_release.assess(clinic, now) catch e {
     return report_error(1, pack_release.describe_bad_record(e))

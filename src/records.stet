@@ -26,7 +26,9 @@ pub Records is Json
 // Reads records from JSON. A repeated or misspelled field is refused, since skipping it could hide
 // a failure.
 pub fn from_json(source: [u8]) -> Records fails json.Error {
-  json.decode_strict<Records>(source) catch e { fail json_errors.reword(e, source) }
+  json.decode_strict<Records>(source) catch e {
+    fail json_errors.with_names(json_errors.with_tokyo_time(e), source)
+  }
 }
 
 // The result of a machine test or an indicator strip. It's pending until someone has read it.

@@ -3,9 +3,6 @@ import time
 
 const utc_offset = 9h
 
-// std's own message suggests a time that ends in Z, and copying that moves a time by nine hours.
-pub const time_needed: LogLine = "must be a date and time, such as 2026-01-02T03:04:05+09:00"
-
 // The number of midnights in Tokyo from one time to another.
 pub fn days_between(since: Moment, until: Moment) -> Int {
   claim result == day_of(until) - day_of(since)
