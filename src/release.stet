@@ -6,7 +6,7 @@ import ./incubation { Incubation }
 import ./kits { Shortfall }
 import ./load_tests
 import ./machines
-import ./records { KitId, Load, LoadId, Pack, PackId, Records, Strip, Use, VisitId }
+import ./records { KitId, Load, LoadId, Pack, PackId, Records, Use, VisitId }
 import ./refusals { BadRecord }
 import ./strips
 import ./visits
@@ -167,26 +167,21 @@ fn check_pack(
   claim result.is_clear() == is_fit_for_use(id, pack, clinic, now)
   claim result.has_fault() == is_spoiled(id, pack, clinic, now)
 
+  recorded_load = load_of(pack, clinic)
   var found = wrappings.check_condition(pack.condition)
-  found.add(strips.check_strips(pack, strips_of_load(pack, clinic), clinic.tables))
+  found.add(strips.check_strips(pack, recorded_load?.strips[..] else [], clinic.tables))
   if pack.contents.is_empty() { found.gaps.push(:no_contents) }
-  match pack.load {
-    none => found.gaps.push(:no_load)
-    some(load_id) => match clinic.loads.get(load_id) {
-      none => found.gaps.push(:unknown_load(load_id))
-      some(load) => {
-        found.add(check_load(load, pack, clinic, doubts, now))
-        found.add(visits.check_uses(load, id, uses_by_pack))
-      }
-    }
+  if recorded_load is some(load) {
+    found.add(check_load(load, pack, clinic, doubts, now))
+    found.add(visits.check_uses(load, id, uses_by_pack))
+  } else {
+    found.gaps.push(if pack.load is some(load_id) { :unknown_load(load_id) } else { :no_load })
   }
 
   found
 }
 
-fn strips_of_load(pack: Pack, clinic: Records) -> [Strip] {
-  if pack.load is some(id) and clinic.loads.get(id) is some(load) { load.strips } else { [] }
-}
+fn load_of(pack: Pack, clinic: Records) -> read Load? { clinic.loads.get(try pack.load) }
 
 fn check_load(load: Load, pack: Pack, clinic: Records, doubts: Doubts, now: Moment) -> Findings {
   proved require holds.are_doubts_of(doubts, clinic.machine_tests, clinic.tables.machines, now)

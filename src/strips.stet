@@ -35,37 +35,26 @@ pub fn check_strips(pack: Pack, load_strips: [Strip], accepted: Tables) -> Findi
 
   missing = missing_kinds(pack, load_strips, accepted)
   var found = Findings { gaps: missing.map(kind => Gap.no_strip(kind)) }
-  found.add(check_own_results(pack.strips.filter(own => not is_replaced(own, load_strips))))
-  found.add(check_load_results(load_strips))
+  found.add(check_results(pack.strips.filter(own => not is_replaced(own, load_strips)), :pack))
+  found.add(check_results(load_strips, :load))
   found
 }
 
-fn check_own_results(strips: [Strip]) -> Findings {
+// What a strip is recorded on.
+type Owner = pack | load
+
+fn check_results(strips: [Strip], owner: Owner) -> Findings {
   claim result.is_clear() == strips.all(strip => strip.outcome == :passed)
   claim result.has_fault() == strips.any(strip => strip.outcome == :failed)
 
   var found = Findings {}
   for strip in strips {
-    match strip.outcome {
-      :passed => {}
-      :failed => found.faults.push(:strip_failed(strip.kind))
-      :pending => found.gaps.push(:strip_pending(strip.kind))
-    }
-  }
-
-  found
-}
-
-fn check_load_results(strips: [Strip]) -> Findings {
-  claim result.is_clear() == strips.all(strip => strip.outcome == :passed)
-  claim result.has_fault() == strips.any(strip => strip.outcome == :failed)
-
-  var found = Findings {}
-  for strip in strips {
-    match strip.outcome {
-      :passed => {}
-      :failed => found.faults.push(:load_strip_failed(strip.kind))
-      :pending => found.gaps.push(:load_strip_pending(strip.kind))
+    match (strip.outcome, owner) {
+      (:passed, _) => {}
+      (:failed, :pack) => found.faults.push(:strip_failed(strip.kind))
+      (:failed, :load) => found.faults.push(:load_strip_failed(strip.kind))
+      (:pending, :pack) => found.gaps.push(:strip_pending(strip.kind))
+      (:pending, :load) => found.gaps.push(:load_strip_pending(strip.kind))
     }
   }
 
